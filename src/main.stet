@@ -1,0 +1,70 @@
+// gear-rig --port PORT
+//
+// A UDP server that simulates an airliner's landing gear. README.md describes the protocol.
+//
+// It listens only on this machine. Its replies are larger than its requests, so on an open network
+// a forged sender could use it to flood someone else.
+import cli
+import error
+import net
+import serving
+import shared_state
+import tasks
+import ./lab { Shared }
+import ./protocol
+import ./report
+
+const host: Host = "127.0.0.1"
+const max_datagram_size = 8192
+
+data Options is cli.Cli {
+  port: net.Port,  // the UDP port to listen on, on this machine
+}
+
+data Datagram { sender: net.Peer, bytes: List<u8> }
+
+fn reply_to(bytes: [u8]) -> Text {
+  request = protocol.parse(bytes) catch reason { return protocol.malformed(reason) }
+  now = Clock.monotonic()
+  rig = shared_state.change(Shared, (state, _) => state.handle(request, now)) catch refusal {
+    return protocol.refused(request, refusal)
+  }
+
+  protocol.accepted(request, report.of(rig))
+}
+
+fn answer(socket: net.Socket, datagram: Datagram) {
+  if not protocol.deserves_reply(datagram.bytes) { return }
+
+  // A reply that can't be sent is like one that's lost, and the caller will ask again.
+  _ = Udp.reply(socket, datagram.sender, reply_to(datagram.bytes))
+}
+
+fn next_datagram(socket: net.Socket) -> tasks.Next<Datagram> {
+  var bytes = List<u8>()
+  match Udp.receive(socket, edit bytes, max_datagram_size) {
+    :ok(_, sender) => :ok(Datagram { sender, bytes })
+    :refused | :timed_out => :not_yet
+    :closed | :canceled | :malformed => :done
+  }
+}
+
+// Answers datagrams until it's canceled.
+fn serve(socket: net.Socket) {
+  tasks.workers<Datagram>(
+    limits: tasks.request_limits,
+    () => next_datagram(socket),
+    datagram => answer(socket, datagram),
+  )
+  if not tasks.is_canceled() { fail error.other("the socket failed") }
+}
+
+fn main() {
+  Options { port } = cli.read<Options>("gear-rig")
+  _serving = serving.begin()
+  socket = net.listen_udp(host, port)
+  Console.line("listening on UDP port {port}")
+  with Shared = lab.new() {
+    tasks.cancel_when(() => serve(socket), () => { _ = Signal.wait_for_term() })
+  }
+}

@@ -1,0 +1,71 @@
+// These tests run the real main on a simulated network and clock.
+import json
+import server/scenarios { checkpoint, send_sigterm, udp_connect_to, write_bytes }
+
+with scenarios
+
+fn with_server(scenario: fn()) { scenarios.run(main, settings: ["--port", "8090"], scenario) }
+
+// Sends a datagram, and returns the reply, which is empty if none came.
+fn send(datagram: [u8], caller: Str = "computer") -> Text {
+  udp_connect_to(caller, 8090)
+  write_bytes(caller, datagram, 1s).bytes().utf8_lossy()
+}
+
+// Returns the JSON at a path such as "state.time_ms".
+fn field(reply: Str, path: Str) -> Text {
+  doc = json.parse(reply) catch _ { panic("the reply isn't JSON") }
+  var node = doc.root()
+  for name in path.split('.') { node = node.at(name) }
+  node.json()
+}
+
+test "each rig has a clock of its own, which runs only when asked" {
+  with_server(() => {
+    expect field(send(`{"rig":"a","run_ms":20}`), "state.time_ms") == "20"
+    expect field(send(`{"rig":"b","run_ms":7}`), "state.time_ms") == "7"
+    expect field(send(`{"rig":"a"}`, caller: "instructor"), "state.time_ms") == "20"
+  })
+}
+
+test "callers that run one rig at once each get their own turn" {
+  with_server(() => {
+    replies = simulate(only: [], () => {
+      tasks.map_index(3, i => send(`{"rig":"a","run_ms":1}`, caller: "caller-{i}"))
+    })
+
+    expect replies.map(reply => field(reply, "state.time_ms")).sorted() == ["1", "2", "3"]
+  })
+}
+
+test "a bad request is refused whole" {
+  bad = each(
+    `{"rig":"a","run_ms":5`,
+    `{"run_ms":5}`,
+    `{"rig":"","run_ms":5}`,
+    `{"rig":"a","run_ms":-1}`,
+    `{"rig":"a","run_ms":60001}`,
+    `{"rig":"a","run_ms":5,"flaps":1}`,
+  )
+  with_server(() => {
+    expect field(send(bad), "error") == `"bad_request"`
+    expect field(send(`{"rig":"a"}`), "state.time_ms") == "0"
+  })
+}
+
+test "other protocols and the server's own replies get no answer" {
+  with_server(() => {
+    expect send([0, 1, 0, 0]) == ""
+    expect send(send(`{"rig":"a"}`)) == ""
+    expect send(send(`{}`)) == ""
+  })
+}
+
+test "the server stops cleanly when it's told to" {
+  with_server(() => {
+    expect field(send(`{"rig":"a"}`), "ok") == "true"
+    since = checkpoint()
+    send_sigterm()
+    expect since.exit_codes() == [0]
+  })
+}

@@ -1,0 +1,36 @@
+// Tries the built server on a real socket, at the largest sizes that it allows.
+import exec
+import net
+import settings
+import tasks
+
+fn expect_reply(socket: net.Socket, request: Str, wanted: Str) {
+  if Udp.write(socket, request) is not :sent { panic("couldn't send a request") }
+  var reply = List<u8>()
+  received = tasks.limit_waits(10s, () => Udp.receive(socket, edit reply, 65_535))
+  if received is not :ok(_, _) { panic("no reply to {request}") }
+  if not reply.contains(wanted) { panic("{request} got {reply.utf8_lossy()}") }
+}
+
+fn fill_the_lab(socket: net.Socket) {
+  for i in 1..10_000 {
+    expect_reply(socket, "\{\"rig\":\"{i.zero_pad(64)}\"}", `"ok":true`)
+  }
+
+  expect_reply(socket, `{"rig":"one too many"}`, `"error":"full"`)
+}
+
+fn main() {
+  program = Env.get("PROGRAM") else panic("PROGRAM isn't set")
+  port = settings.port("PORT") else panic("PORT isn't set")
+  command = exec.any_program(program, ["--port", "{port}"])
+  :started(server) = exec.start(command, exec.Start { output: :pipe, error: :inherit })
+    else panic("the server didn't start")
+  if Exec.stream(server, :output)?.next() is none { panic("the server didn't start") }
+  :ok(socket) = Udp.connect("127.0.0.1", port) else panic("couldn't open a socket")
+
+  expect_reply(socket, `{"rig":"a","run_ms":60000}`.pad_end(8192), `"time_ms":60000`)
+  fill_the_lab(socket)
+
+  if exec.stop(server, :term, 10s) is not :exited(0) { panic("the server didn't stop cleanly") }
+}
