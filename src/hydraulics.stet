@@ -1,0 +1,57 @@
+// The hydraulic supply. One pump fills a small reserve from the reservoir, and every actuator draws
+// on that reserve. Pressure falls as it empties, which is how the parts slow each other down.
+//
+// Volumes are in microliters. Each method is one millisecond's work, so a flow's number is both
+// microliters a call and milliliters a second.
+import ./bay { Travel }
+
+const total_fluid = 8_000_000
+const reserve_capacity = 500_000
+const pump_flow = 250
+const full_psi = 3000
+
+pub type Volume = Int where 0 <= it <= total_fluid
+pub type Psi = Int where 0 <= it <= full_psi
+
+// An actuator takes `full_flow` at full pressure, and proportionally less down to `stall_psi`,
+// where it can't move its load. Each microliter moves its part by `gearing` millionths.
+pub table Actuator | full_flow: Int | stall_psi: Psi | gearing: Int {
+  door             | 125            | 300            | 4
+  lock             | 40             | 600            | 50
+  nose_lowering    | 125            | 150            | 2
+  nose_raising     | 125            | 900            | 2
+  main_lowering    | 200            | 150            | 1
+  main_raising     | 200            | 1200           | 1
+}
+
+pub type Hydraulics { pub readonly reservoir: Volume, pub readonly reserve: Volume }
+  claim @reservoir + @reserve == total_fluid
+  claim @reserve <= reserve_capacity
+
+pub fn Hydraulics.charged() -> Hydraulics {
+  Hydraulics { reservoir: total_fluid - reserve_capacity, reserve: reserve_capacity }
+}
+
+pub fn Hydraulics.psi(self) -> Psi { @reserve * full_psi / reserve_capacity }
+
+pub fn Hydraulics.pump(edit self) {
+  claim @reserve <= old @reserve + pump_flow
+
+  flow = min(pump_flow, min(@reservoir, reserve_capacity - @reserve))
+  @reservoir -= flow
+  @reserve += flow
+}
+
+// Runs fluid through an actuator and back to the reservoir, and returns how far that moves its
+// part.
+pub fn Hydraulics.drive(edit self, actuator: Actuator) -> Travel {
+  // All movement is paid for out of the reserve.
+  claim result == (old @reserve - @reserve) * actuator.gearing
+
+  spare_psi = @psi() - actuator.stall_psi
+  if spare_psi <= 0 { return 0 }
+  flow = actuator.full_flow * spare_psi / (full_psi - actuator.stall_psi)
+  @reserve -= flow
+  @reservoir += flow
+  flow * actuator.gearing
+}
