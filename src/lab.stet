@@ -26,7 +26,7 @@ pub fn Lab.handle(edit self, request: Request, now: MonotonicTime) -> Rig fails 
   }
 
   var bench = @benches.get(request.rig) else Bench { last_used: now }
-  bench.rig.run(request.run_ms)
+  request.apply_to(edit bench.rig)
   bench.last_used = now
   @benches.put(request.rig, bench)
   bench.rig

@@ -38,6 +38,28 @@ test "callers that run one rig at once each get their own turn" {
   })
 }
 
+test "a stuck sensor keeps its reading until it's freed" {
+  leg = each("nose", "left", "right")
+  sensor = each("door_open", "door_closed", "uplock", "downlock_a", "downlock_b", "weight")
+  path = "state.sensors.{leg}.{sensor}"
+  with_server(() => {
+    healthy = send(`{"rig":"a"}`)
+    wrong = "{field(healthy, path) == "false"}"
+    _ = send("\{\"rig\":\"a\",\"stuck\":\{\"{leg}\":\{\"{sensor}\":{wrong}}}}")
+    expect field(send(`{"rig":"a"}`), path) == wrong
+    expect send(`{"rig":"a","stuck":{}}`) == healthy
+  })
+}
+
+test "each wheel senses its own weight" {
+  with_server(() => {
+    reply = send(`{"rig":"a","weight_on":["left"]}`)
+    expect field(reply, "state.sensors.nose.weight") == "false"
+    expect field(reply, "state.sensors.left.weight") == "true"
+    expect field(reply, "state.sensors.right.weight") == "false"
+  })
+}
+
 test "a bad request is refused whole" {
   bad = each(
     `{"rig":"a","run_ms":5`,
@@ -46,6 +68,11 @@ test "a bad request is refused whole" {
     `{"rig":"a","run_ms":-1}`,
     `{"rig":"a","run_ms":60001}`,
     `{"rig":"a","run_ms":5,"flaps":1}`,
+    `{"rig":"a","run_ms":5,"lever":"sideways"}`,
+    `{"rig":"a","run_ms":5,"airspeed":-1}`,
+    `{"rig":"a","run_ms":5,"weight_on":["tail"]}`,
+    `{"rig":"a","run_ms":5,"stuck":{"tail":{"uplock":true}}}`,
+    `{"rig":"a","run_ms":5,"stuck":{"left":{"downlock_c":true}}}`,
   )
   with_server(() => {
     expect field(send(bad), "error") == `"bad_request"`

@@ -1,11 +1,31 @@
 // What goes over the wire: one JSON object in each datagram, and one reply to each request.
 import json { Json }
+import ./flight { Knots, Lever }
+import ./legs { Leg, PerLeg, per_leg }
 import ./report { Report }
-import ./rig { RunMs }
+import ./rig { Rig, RunMs }
+import ./sensors { Stuck }
 
 pub type RigName = Text where 1 <= it.size <= 64
 
-pub data Request is Json { rig: RigName, run_ms: RunMs = 0 }
+// A setting that's left out stays as it was, and one that's given is replaced whole.
+pub data Request is Json {
+  rig: RigName,
+  lever: Lever? = none,
+  airspeed: Knots? = none,
+  weight_on: List<Leg>? = none,
+  stuck: PerLeg<Stuck?>? = none,
+  run_ms: RunMs = 0,
+}
+
+// Changes the rig's settings, and then lets time pass.
+pub fn Request.apply_to(self, edit rig: Rig) {
+  if @lever is some(lever) { rig.flight.lever = lever }
+  if @airspeed is some(airspeed) { rig.flight.airspeed = airspeed }
+  if @weight_on is some(loaded) { rig.flight.weight_on = per_leg(leg => loaded.has(leg)) }
+  if @stuck is some(stuck) { rig.stuck = per_leg(leg => stuck.at(leg) else Stuck {}) }
+  rig.run(@run_ms)
+}
 
 pub table Refusal | detail: Str {
   full            | "there's no room for another rig"
