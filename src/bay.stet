@@ -35,9 +35,7 @@ pub type Bay {
   claim @door == full_travel or @uplock == full_travel or @downlock == full_travel
 
   // A leg never moves through a door that isn't fully open.
-  claim every method {
-    @leg == old @leg or (old @door == full_travel and @door == full_travel)
-  }
+  claim every method { clears_door(old self, self) }
 
 pub fn Bay.parked() -> Bay {
   Bay { door: 0, leg: full_travel, uplock: 0, downlock: full_travel }
@@ -47,6 +45,11 @@ pub fn Bay.is_door_open(self) -> Bool { @door == full_travel }
 pub fn Bay.is_door_closed(self) -> Bool { @door == 0 }
 pub fn Bay.is_locked_up(self) -> Bool { @uplock == full_travel }
 pub fn Bay.is_locked_down(self) -> Bool { @downlock == full_travel }
+
+// Whether the leg stayed still, or else its door was fully open throughout.
+pub spec fn clears_door(before: Bay, after: Bay) -> Bool {
+  after.leg == before.leg or (before.door == full_travel and after.door == full_travel)
+}
 
 // Whether the leg has risen at all, or its downlock has loosened.
 pub spec fn has_retracted(before: Bay, after: Bay) -> Bool {

@@ -1,8 +1,10 @@
 // One simulated airliner's landing gear. It advances a millisecond at a time, and only when asked.
-import ./bay { Bay }
+import ./bay { Bay, Command, Motion, clears_door, has_retracted }
 import ./flight { Flight }
-import ./legs { PerLeg, per_leg }
+import ./hydraulics { Actuator, Hydraulics }
+import ./legs { Leg, PerLeg, per_leg }
 import ./sensors { Sensors, Stuck, sense }
+import ./sequencer
 
 // One request may simulate up to a minute, so that it can't keep other callers waiting.
 pub type RunMs = Int where 0 <= it <= 60_000
@@ -12,7 +14,16 @@ pub type Rig {
   pub flight: Flight = Flight {},
   pub stuck: PerLeg<Stuck> = per_leg(_ => Stuck {}),
   pub readonly bays: PerLeg<Bay> = per_leg(_ => Bay.parked()),
+  pub readonly hydraulics: Hydraulics = Hydraulics.charged(),
   pub readonly time_ms: Int = 0,
+}
+
+spec fn must_stay_down(flight: Flight) -> Bool {
+  flight.weight_on.nose or flight.weight_on.left or flight.weight_on.right or flight.lever == :down
+}
+
+spec fn none_retracted(before: PerLeg<Bay>, after: PerLeg<Bay>) -> Bool {
+  every leg: Leg { not has_retracted(before.at(leg), after.at(leg)) }
 }
 
 pub fn Rig.new() -> Rig { Rig {} }
@@ -21,4 +32,49 @@ pub fn Rig.sensors(self) -> PerLeg<Sensors> {
   per_leg(leg => sense(@bays.at(leg), @flight.weight_on.at(leg), @stuck.at(leg)))
 }
 
-pub fn Rig.run(edit self, ms: RunMs) { @time_ms += ms }
+pub fn Rig.run(edit self, ms: RunMs) {
+  // The gear never retracts with weight on the wheels, or with the lever down.
+  claim if must_stay_down(old @flight) { none_retracted(old @bays, @bays) }
+
+  for _ in 0..ms {
+    invariant if must_stay_down(@flight) { none_retracted(old @bays, @bays) }
+
+    @tick()
+  }
+
+  @time_ms += ms
+}
+
+fn Rig.tick(edit self) {
+  // A leg never moves through a door that isn't fully open.
+  claim every leg: Leg { clears_door(old @bays.at(leg), @bays.at(leg)) }
+
+  readings = @sensors()
+  is_inhibited = sequencer.inhibit(@flight.lever, @flight.airspeed, readings) is not none
+  for leg in Leg.all {
+    if sequencer.command(@flight.lever, is_inhibited, readings.at(leg)) is some(command) {
+      @drive(leg, command)
+    }
+  }
+
+  @hydraulics.pump()
+}
+
+// Opens a bay's valve for one tick. A part that an interlock holds takes no fluid.
+fn Rig.drive(edit self, leg: Leg, command: Command) {
+  has_weight = @flight.has_weight_on_wheels()
+  edit bay = @bays.at(leg)
+  if bay.next_motion(command) is some(motion) and bay.allows(motion, has_weight) {
+    bay.move(motion, @hydraulics.drive(actuator_for(motion, leg)), has_weight)
+  }
+}
+
+table actuator_for(motion: Motion, leg: Leg) -> Actuator {
+  :open_door or :close_door             | _               => :door
+  :release_uplock or :engage_uplock     | _               => :lock
+  :release_downlock or :engage_downlock | _               => :lock
+  :lower_leg                            | :nose           => :nose_lowering
+  :lower_leg                            | :left or :right => :main_lowering
+  :raise_leg                            | :nose           => :nose_raising
+  :raise_leg                            | :left or :right => :main_raising
+}

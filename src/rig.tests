@@ -1,0 +1,99 @@
+import ./bay { full_travel }
+import ./flight { Lever }
+import ./flights { airborne, cruising, retracting }
+
+fn Rig.is_stowed(self) -> Bool {
+  not @bays.any(bay => not bay.is_locked_up() or not bay.is_door_closed())
+}
+
+fn Rig.is_ready_to_land(self) -> Bool { @bays == per_leg(_ => Bay.parked()) }
+
+test "the gear retracts in 16 to 17 seconds, and takes as long to extend" {
+  var rig = airborne()
+  rig.flight.lever = :up
+  rig.run(16_000)
+  expect not rig.is_stowed()
+  rig.run(1000)
+  expect rig.is_stowed()
+
+  rig.flight.lever = :down
+  rig.run(16_000)
+  expect not rig.is_ready_to_land()
+  rig.run(1000)
+  expect rig.is_ready_to_land()
+}
+
+test "a reversal turns the legs around where they are" {
+  var rig = retracting()
+  turned_at = rig.bays.left.leg
+  expect 0 < turned_at < full_travel
+  rig.flight.lever = :down
+  rig.run(1)
+  expect turned_at < rig.bays.left.leg <= turned_at + 200
+}
+
+test "a leg moves faster when it has the pump to itself" {
+  var alone = airborne()
+  alone.stuck.nose.uplock = true
+  alone.stuck.right.uplock = true
+  alone.flight.lever = :up
+  alone.run(6000)
+  expect alone.bays.right == Bay.parked()
+  expect alone.bays.left.leg < retracting().bays.left.leg - full_travel / 10
+}
+
+test "weight on one wheel holds every leg down, even if its sensor is stuck" {
+  loaded = each(Leg.all)
+  var rig = airborne()
+  rig.flight.weight_on.at(loaded) = true
+  rig.stuck.at(loaded).weight = each(true, false)
+  rig.flight.lever = :up
+  rig.run(20_000)
+  expect not rig.bays.any(bay => not bay.is_locked_down())
+}
+
+test "settling back on the runway brings rising legs down again" {
+  var rig = retracting()
+  rig.flight.weight_on.left = true
+  rig.run(20_000)
+  expect rig.is_ready_to_land()
+}
+
+test "the gear retracts at 100 knots or more" {
+  var rig = airborne()
+  rig.flight.airspeed = each(99, 100)
+  rig.flight.lever = :up
+  rig.run(20_000)
+  expect if rig.flight.airspeed == 100 { rig.is_stowed() } else { rig.is_ready_to_land() }
+}
+
+test "the gear extends at 270 knots or less" {
+  var rig = cruising()
+  rig.flight.airspeed = each(270, 271)
+  rig.flight.lever = :down
+  rig.run(20_000)
+  expect if rig.flight.airspeed == 270 { rig.is_ready_to_land() } else { rig.is_stowed() }
+}
+
+test "a door sensor that's stuck either way strands only its own leg" {
+  var rig = cruising()
+  rig.stuck.left.door_open = each(true, false)
+  rig.flight.lever = :down
+  rig.run(20_000)
+  expect rig.bays.left.is_locked_up()
+  expect rig.bays.nose == Bay.parked() and rig.bays.right == Bay.parked()
+}
+
+type Tenths = Int where 0 <= it <= 160
+
+test "healthy gear ends up where the lever does" (pauses: [Tenths; 3], last: Lever) {
+  var rig = airborne()
+  for pause in pauses {
+    rig.flight.lever = if rig.flight.lever == :up { :down } else { :up }
+    rig.run(pause * 100)
+  }
+
+  rig.flight.lever = last
+  rig.run(20_000)
+  expect if last == :up { rig.is_stowed() } else { rig.is_ready_to_land() }
+}
