@@ -13,6 +13,9 @@ const full_psi = 3000
 pub type Volume = Int where 0 <= it <= total_fluid
 pub type Psi = Int where 0 <= it <= full_psi
 
+// What a leak spills at full pressure. The largest empties the reserve in one millisecond.
+pub type LeakFlow = Int where 0 <= it <= reserve_capacity
+
 // An actuator takes `full_flow` at full pressure, and proportionally less down to `stall_psi`,
 // where it can't move its load. Each microliter moves its part by `gearing` millionths.
 pub table Actuator | full_flow: Int | stall_psi: Psi | gearing: Int {
@@ -24,9 +27,14 @@ pub table Actuator | full_flow: Int | stall_psi: Psi | gearing: Int {
   main_raising     | 200            | 1200           | 1
 }
 
-pub type Hydraulics { pub readonly reservoir: Volume, pub readonly reserve: Volume }
-  claim @reservoir + @reserve == total_fluid
+pub type Hydraulics {
+  pub readonly reservoir: Volume,
+  pub readonly reserve: Volume,
+  pub readonly spilled: Volume = 0,
+}
+  claim @reservoir + @reserve + @spilled == total_fluid
   claim @reserve <= reserve_capacity
+  claim every method except [pump] { @reserve <= old @reserve }
 
 pub fn Hydraulics.charged() -> Hydraulics {
   Hydraulics { reservoir: total_fluid - reserve_capacity, reserve: reserve_capacity }
@@ -54,4 +62,14 @@ pub fn Hydraulics.drive(edit self, actuator: Actuator) -> Travel {
   @reserve -= flow
   @reservoir += flow
   flow * actuator.gearing
+}
+
+// A leak slows as the pressure falls. It's rounded up, so that even the smallest never seals
+// itself.
+pub fn Hydraulics.leak(edit self, full_flow: LeakFlow) {
+  claim if full_flow == 0 { self == old self }
+
+  flow = (full_flow * @reserve).ceil_div(reserve_capacity)
+  @reserve -= flow
+  @spilled += flow
 }

@@ -60,6 +60,13 @@ test "each wheel senses its own weight" {
   })
 }
 
+test "a burst line and a failed pump show on the gauges" {
+  with_server(() => {
+    reply = send(`{"rig":"a","leaks":{"supply":500000},"pump_failed":true,"run_ms":1}`)
+    expect field(reply, "state.hydraulics") == `{"psi":0,"reserve_ml":0,"reservoir_ml":7500}`
+  })
+}
+
 test "a bad request is refused whole" {
   bad = each(
     `{"rig":"a","run_ms":5`,
@@ -68,6 +75,8 @@ test "a bad request is refused whole" {
     `{"rig":"a","run_ms":-1}`,
     `{"rig":"a","run_ms":60001}`,
     `{"rig":"a","run_ms":5,"flaps":1}`,
+    `{"rig":"a","run_ms":5,"leaks":{"supply":-1}}`,
+    `{"rig":"a","run_ms":5,"leaks":{"nose":500001}}`,
     `{"rig":"a","run_ms":5,"lever":"sideways"}`,
     `{"rig":"a","run_ms":5,"airspeed":-1}`,
     `{"rig":"a","run_ms":5,"weight_on":["tail"]}`,

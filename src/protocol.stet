@@ -3,7 +3,7 @@ import json { Json }
 import ./flight { Knots, Lever }
 import ./legs { Leg, PerLeg, per_leg }
 import ./report { Report }
-import ./rig { Rig, RunMs }
+import ./rig { Leaks, Rig, RunMs }
 import ./sensors { Stuck }
 
 pub type RigName = Text where 1 <= it.size <= 64
@@ -15,6 +15,8 @@ pub data Request is Json {
   airspeed: Knots? = none,
   weight_on: List<Leg>? = none,
   stuck: PerLeg<Stuck?>? = none,
+  leaks: Leaks? = none,
+  pump_failed: Bool? = none,
   run_ms: RunMs = 0,
 }
 
@@ -24,6 +26,8 @@ pub fn Request.apply_to(self, edit rig: Rig) {
   if @airspeed is some(airspeed) { rig.flight.airspeed = airspeed }
   if @weight_on is some(loaded) { rig.flight.weight_on = per_leg(leg => loaded.has(leg)) }
   if @stuck is some(stuck) { rig.stuck = per_leg(leg => stuck.at(leg) else Stuck {}) }
+  if @leaks is some(leaks) { rig.leaks = leaks }
+  if @pump_failed is some(has_failed) { rig.pump_failed = has_failed }
   rig.run(@run_ms)
 }
 

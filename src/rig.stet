@@ -1,7 +1,7 @@
 // One simulated airliner's landing gear. It advances a millisecond at a time, and only when asked.
 import ./bay { Bay, Command, Motion, clears_door, has_retracted }
 import ./flight { Flight }
-import ./hydraulics { Actuator, Hydraulics }
+import ./hydraulics { Actuator, Hydraulics, LeakFlow }
 import ./legs { Leg, PerLeg, per_leg }
 import ./sensors { Sensors, Stuck, sense }
 import ./sequencer
@@ -9,10 +9,23 @@ import ./sequencer
 // One request may simulate up to a minute, so that it can't keep other callers waiting.
 pub type RunMs = Int where 0 <= it <= 60_000
 
+// The supply line is always under pressure. A bay's own line is only while its valve is open.
+pub data Leaks { supply: LeakFlow = 0, nose: LeakFlow = 0, left: LeakFlow = 0, right: LeakFlow = 0 }
+
+fn Leaks.in_bay(self, leg: Leg) -> LeakFlow {
+  match leg {
+    :nose => @nose
+    :left => @left
+    :right => @right
+  }
+}
+
 // Callers set the flight and the faults as they like. Only the passing of time changes the rest.
 pub type Rig {
   pub flight: Flight = Flight {},
   pub stuck: PerLeg<Stuck> = per_leg(_ => Stuck {}),
+  pub leaks: Leaks = Leaks {},
+  pub pump_failed: Bool = false,
   pub readonly bays: PerLeg<Bay> = per_leg(_ => Bay.parked()),
   pub readonly hydraulics: Hydraulics = Hydraulics.charged(),
   pub readonly time_ms: Int = 0,
@@ -36,7 +49,11 @@ pub fn Rig.run(edit self, ms: RunMs) {
   // The gear never retracts with weight on the wheels, or with the lever down.
   claim if must_stay_down(old @flight) { none_retracted(old @bays, @bays) }
 
+  // Fluid is lost only through a leak.
+  claim if old @leaks == (Leaks {}) { @hydraulics.spilled == old @hydraulics.spilled }
+
   for _ in 0..ms {
+    invariant if @leaks == (Leaks {}) { @hydraulics.spilled == old @hydraulics.spilled }
     invariant if must_stay_down(@flight) { none_retracted(old @bays, @bays) }
 
     @tick()
@@ -57,11 +74,13 @@ fn Rig.tick(edit self) {
     }
   }
 
-  @hydraulics.pump()
+  @hydraulics.leak(@leaks.supply)
+  if not @pump_failed { @hydraulics.pump() }
 }
 
 // Opens a bay's valve for one tick. A part that an interlock holds takes no fluid.
 fn Rig.drive(edit self, leg: Leg, command: Command) {
+  @hydraulics.leak(@leaks.in_bay(leg))
   has_weight = @flight.has_weight_on_wheels()
   edit bay = @bays.at(leg)
   if bay.next_motion(command) is some(motion) and bay.allows(motion, has_weight) {

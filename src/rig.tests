@@ -84,6 +84,55 @@ test "a door sensor that's stuck either way strands only its own leg" {
   expect rig.bays.nose == Bay.parked() and rig.bays.right == Bay.parked()
 }
 
+test "a small leak slows the gear, and spills about what it's rated at" {
+  var rig = airborne()
+  rig.leaks.supply = 50
+  rig.run(10_000)
+  expect rig.hydraulics.spilled == 500_000
+
+  rig.flight.lever = :up
+  rig.run(17_000)
+  expect not rig.is_stowed()
+  rig.run(3000)
+  expect rig.is_stowed()
+}
+
+test "a large leak leaves enough pressure to open the doors, but not to lift the legs" {
+  var rig = airborne()
+  rig.leaks.supply = 900
+  rig.flight.lever = :up
+  rig.run(60_000)
+  expect not rig.bays.any(bay => bay.downlock > 0 or bay.leg < full_travel)
+  expect rig.hydraulics.reservoir == 0 and rig.hydraulics.reserve == 0
+}
+
+test "a leak in a bay's line hides until its valve opens" {
+  var rig = cruising()
+  rig.leaks = each(Leaks { nose: 2000 }, Leaks { left: 2000 }, Leaks { right: 500_000 })
+  rig.run(10_000)
+  expect rig.hydraulics == Hydraulics.charged()
+
+  rig.flight.lever = :down
+  rig.run(60_000)
+  expect rig.hydraulics.reservoir == 0
+  expect not rig.bays.any(bay => bay.is_locked_down())
+}
+
+test "the reserve hides a failed pump, but can't even open the doors" {
+  var rig = cruising()
+  rig.pump_failed = true
+  rig.run(10_000)
+  expect rig.hydraulics.psi() == 3000
+
+  rig.flight.lever = :down
+  rig.run(20_000)
+  expect not rig.bays.any(bay => bay.is_door_closed() or bay.is_door_open())
+
+  rig.pump_failed = false
+  rig.run(20_000)
+  expect rig.is_ready_to_land()
+}
+
 type Tenths = Int where 0 <= it <= 160
 
 test "healthy gear ends up where the lever does" (pauses: [Tenths; 3], last: Lever) {
