@@ -10,6 +10,7 @@ pub type Knots = Int where it >= 0
 // The defaults are those of a parked aircraft.
 pub data Flight {
   lever: Lever = :down,
+  gravity_drop: Bool = false,
   airspeed: Knots = 0,
   weight_on: PerLeg<Bool> = PerLeg { nose: true, left: true, right: true },
 }

@@ -67,6 +67,20 @@ test "a burst line and a failed pump show on the gauges" {
   })
 }
 
+test "a flight loses its fluid, and lands by gravity" {
+  with_server(() => {
+    up = send(`{"rig":"a","weight_on":[],"airspeed":160,"lever":"up","run_ms":20000}`)
+    expect field(up, "state.truth.left") == `{"door":0,"leg":0,"uplock":1,"downlock":0}`
+
+    _ = send(`{"rig":"a","leaks":{"supply":300},"run_ms":60000}`)
+    dry = send(`{"rig":"a","lever":"down","run_ms":20000}`)
+    expect field(dry, "state.truth") == field(up, "state.truth")
+
+    down = send(`{"rig":"a","gravity_drop":true,"run_ms":13500}`)
+    expect field(down, "state.truth.left") == `{"door":1,"leg":1,"uplock":0,"downlock":1}`
+  })
+}
+
 test "a bad request is refused whole" {
   bad = each(
     `{"rig":"a","run_ms":5`,

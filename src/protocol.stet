@@ -12,6 +12,7 @@ pub type RigName = Text where 1 <= it.size <= 64
 pub data Request is Json {
   rig: RigName,
   lever: Lever? = none,
+  gravity_drop: Bool? = none,
   airspeed: Knots? = none,
   weight_on: List<Leg>? = none,
   stuck: PerLeg<Stuck?>? = none,
@@ -23,6 +24,7 @@ pub data Request is Json {
 // Changes the rig's settings, and then lets time pass.
 pub fn Request.apply_to(self, edit rig: Rig) {
   if @lever is some(lever) { rig.flight.lever = lever }
+  if @gravity_drop is some(is_pulled) { rig.flight.gravity_drop = is_pulled }
   if @airspeed is some(airspeed) { rig.flight.airspeed = airspeed }
   if @weight_on is some(loaded) { rig.flight.weight_on = per_leg(leg => loaded.has(leg)) }
   if @stuck is some(stuck) { rig.stuck = per_leg(leg => stuck.at(leg) else Stuck {}) }

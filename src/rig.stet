@@ -1,6 +1,7 @@
 // One simulated airliner's landing gear. It advances a millisecond at a time, and only when asked.
-import ./bay { Bay, Command, Motion, clears_door, has_retracted }
+import ./bay { Bay, Command, Motion, clears_door, full_travel, has_retracted }
 import ./flight { Flight }
+import ./gravity { ms_to_fall }
 import ./hydraulics { Actuator, Hydraulics, LeakFlow }
 import ./legs { Leg, PerLeg, per_leg }
 import ./sensors { Sensors, Stuck, sense }
@@ -39,6 +40,8 @@ spec fn none_retracted(before: PerLeg<Bay>, after: PerLeg<Bay>) -> Bool {
   every leg: Leg { not has_retracted(before.at(leg), after.at(leg)) }
 }
 
+spec fn falls_freely(flight: Flight) -> Bool { flight.gravity_drop and flight.airspeed <= 210 }
+
 pub fn Rig.new() -> Rig { Rig {} }
 
 pub fn Rig.sensors(self) -> PerLeg<Sensors> {
@@ -52,7 +55,16 @@ pub fn Rig.run(edit self, ms: RunMs) {
   // Fluid is lost only through a leak.
   claim if old @leaks == (Leaks {}) { @hydraulics.spilled == old @hydraulics.spilled }
 
-  for _ in 0..ms {
+  // The gravity drop locks every leg down in 13.5 seconds, whatever has failed.
+  claim if falls_freely(old @flight) and ms >= 13_500 {
+    every leg: Leg { @bays.at(leg).downlock == full_travel }
+  }
+
+  for elapsed in 0..ms {
+    invariant if falls_freely(@flight) {
+      every leg: Leg { ms_to_fall(@bays.at(leg)) <= max(13_500 - elapsed, 0) }
+    }
+
     invariant if @leaks == (Leaks {}) { @hydraulics.spilled == old @hydraulics.spilled }
     invariant if must_stay_down(@flight) { none_retracted(old @bays, @bays) }
 
@@ -66,6 +78,20 @@ fn Rig.tick(edit self) {
   // A leg never moves through a door that isn't fully open.
   claim every leg: Leg { clears_door(old @bays.at(leg), @bays.at(leg)) }
 
+  // The gravity handle shuts every bay's valve, so it overrides the lever.
+  if @flight.gravity_drop {
+    for leg in Leg.all { gravity.fall(edit @bays.at(leg), leg, @flight) }
+  } else {
+    @follow_sequencer()
+  }
+
+  @hydraulics.leak(@leaks.supply)
+  if not @pump_failed { @hydraulics.pump() }
+}
+
+fn Rig.follow_sequencer(edit self) {
+  claim every leg: Leg { clears_door(old @bays.at(leg), @bays.at(leg)) }
+
   readings = @sensors()
   is_inhibited = sequencer.inhibit(@flight.lever, @flight.airspeed, readings) is not none
   for leg in Leg.all {
@@ -73,9 +99,6 @@ fn Rig.tick(edit self) {
       @drive(leg, command)
     }
   }
-
-  @hydraulics.leak(@leaks.supply)
-  if not @pump_failed { @hydraulics.pump() }
 }
 
 // Opens a bay's valve for one tick. A part that an interlock holds takes no fluid.

@@ -1,4 +1,3 @@
-import ./bay { full_travel }
 import ./flight { Lever }
 import ./flights { airborne, cruising, retracting }
 
@@ -131,6 +130,39 @@ test "the reserve hides a failed pump, but can't even open the doors" {
   rig.pump_failed = false
   rig.run(20_000)
   expect rig.is_ready_to_land()
+}
+
+test "the gravity drop overrides the lever, needs no fluid, and leaves the doors open" {
+  var rig = cruising()
+  rig.leaks.supply = 500_000
+  rig.stuck = per_leg(_ => Stuck { door_open: false })
+  rig.flight.gravity_drop = true
+  rig.run(13_499)
+  expect not rig.bays.any(bay => bay.is_locked_down())
+  rig.run(1)
+  expect not rig.bays.any(bay => not bay.is_locked_down() or not bay.is_door_open())
+}
+
+test "above 210 knots, dropped main legs hang unlocked until the aircraft slows" {
+  var rig = cruising()
+  rig.flight.airspeed = 211
+  rig.flight.gravity_drop = true
+  rig.run(60_000)
+  expect rig.bays.nose.is_locked_down()
+  expect rig.bays.left.leg == 900_000 and rig.bays.right.leg == 900_000
+
+  rig.flight.airspeed = 210
+  rig.run(1500)
+  expect rig.bays.left.is_locked_down() and rig.bays.right.is_locked_down()
+}
+
+test "stowing the gravity handle gives the gear back to the lever" {
+  var rig = retracting()
+  rig.flight.gravity_drop = true
+  rig.run(each(1000, 20_000))
+  rig.flight.gravity_drop = false
+  rig.run(20_000)
+  expect rig.is_stowed()
 }
 
 type Tenths = Int where 0 <= it <= 160
