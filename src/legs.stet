@@ -21,3 +21,7 @@ pub fn PerLeg.at(self, leg: Leg) -> edit T {
 pub fn PerLeg.any(self, matches: fn(T) -> Bool) -> Bool {
   matches(@nose) or matches(@left) or matches(@right)
 }
+
+pub fn PerLeg.all(self, matches: fn(T) -> Bool) -> Bool {
+  matches(@nose) and matches(@left) and matches(@right)
+}

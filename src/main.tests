@@ -78,6 +78,8 @@ test "a flight loses its fluid, and lands by gravity" {
 
     down = send(`{"rig":"a","gravity_drop":true,"run_ms":13500}`)
     expect field(down, "state.truth.left") == `{"door":1,"leg":1,"uplock":0,"downlock":1}`
+    expect field(down, "state.cockpit.lamps.left") == `"locked_down"`
+    expect field(down, "state.cockpit.warnings") == `["doors_open","low_pressure","low_fluid"]`
   })
 }
 

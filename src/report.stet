@@ -1,8 +1,9 @@
 // What a caller is told about a rig, in the protocol's units.
 import json { Json }
 import ./bay { Bay, Travel, full_travel }
+import ./cockpit { Panel }
 import ./hydraulics { Psi, Volume }
-import ./legs { PerLeg, per_leg }
+import ./legs { Leg, PerLeg, per_leg }
 import ./rig { Rig }
 import ./sensors { Sensors }
 
@@ -13,14 +14,32 @@ data Positions { door: F64, leg: F64, uplock: F64, downlock: F64 }
 
 pub data Report is Json {
   time_ms: Int,
+  cockpit: Panel,
   sensors: PerLeg<Sensors>,
   hydraulics: Gauges,
   truth: PerLeg<Positions>,
 }
 
 pub fn of(rig: Rig) -> Report {
+  // A leg shows as locked down just when both downlock sensors say so, and the uplock's is off.
+  claim every leg: Leg {
+    readings = result.sensors.at(leg)
+    is_green = result.cockpit.lamps.at(leg) == :locked_down
+    is_green == (readings.downlock_a and readings.downlock_b and not readings.uplock)
+  }
+
+  // While either downlock sensor works, the crew is never told that an unlocked leg is safe.
+  claim every leg: Leg {
+    stuck = rig.stuck.at(leg)
+    has_working_sensor = stuck.downlock_a is none or stuck.downlock_b is none
+    if has_working_sensor and result.cockpit.lamps.at(leg) == :locked_down {
+      rig.bays.at(leg).leg == full_travel and rig.bays.at(leg).downlock == full_travel
+    }
+  }
+
   Report {
     time_ms: rig.time_ms,
+    cockpit: cockpit.panel(rig),
     sensors: rig.sensors(),
     hydraulics: Gauges {
       psi: rig.hydraulics.psi(),

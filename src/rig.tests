@@ -2,7 +2,7 @@ import ./flight { Lever }
 import ./flights { airborne, cruising, retracting }
 
 fn Rig.is_stowed(self) -> Bool {
-  not @bays.any(bay => not bay.is_locked_up() or not bay.is_door_closed())
+  @bays.all(bay => bay.is_locked_up() and bay.is_door_closed())
 }
 
 fn Rig.is_ready_to_land(self) -> Bool { @bays == per_leg(_ => Bay.parked()) }
@@ -48,7 +48,7 @@ test "weight on one wheel holds every leg down, even if its sensor is stuck" {
   rig.stuck.at(loaded).weight = each(true, false)
   rig.flight.lever = :up
   rig.run(20_000)
-  expect not rig.bays.any(bay => not bay.is_locked_down())
+  expect rig.bays.all(bay => bay.is_locked_down())
 }
 
 test "settling back on the runway brings rising legs down again" {
@@ -101,7 +101,7 @@ test "a large leak leaves enough pressure to open the doors, but not to lift the
   rig.leaks.supply = 900
   rig.flight.lever = :up
   rig.run(60_000)
-  expect not rig.bays.any(bay => bay.downlock > 0 or bay.leg < full_travel)
+  expect rig.bays.all(bay => bay.downlock == 0 and bay.leg == full_travel)
   expect rig.hydraulics.reservoir == 0 and rig.hydraulics.reserve == 0
 }
 
@@ -140,7 +140,7 @@ test "the gravity drop overrides the lever, needs no fluid, and leaves the doors
   rig.run(13_499)
   expect not rig.bays.any(bay => bay.is_locked_down())
   rig.run(1)
-  expect not rig.bays.any(bay => not bay.is_locked_down() or not bay.is_door_open())
+  expect rig.bays.all(bay => bay.is_locked_down() and bay.is_door_open())
 }
 
 test "above 210 knots, dropped main legs hang unlocked until the aircraft slows" {

@@ -1,0 +1,67 @@
+import ./flights { airborne, cruising, retracting }
+
+test "the lamps follow healthy gear" {
+  expect panel(Rig()).lamps == per_leg(_ => Lamp.locked_down)
+  expect panel(Rig()).warnings.is_empty()
+  expect panel(retracting()).lamps == per_leg(_ => Lamp.unlocked)
+  expect panel(retracting()).warnings == [:gear_unsafe, :doors_open]
+  expect panel(cruising()).lamps == per_leg(_ => Lamp.locked_up)
+  expect panel(cruising()).warnings.is_empty()
+}
+
+test "one dead downlock sensor takes away a leg's green, and keeps its door open" {
+  var rig = cruising()
+  rig.stuck.right.downlock_b = false
+  rig.flight.lever = :down
+  rig.run(20_000)
+  expect rig.bays.right.is_locked_down()
+  expect panel(rig).lamps == PerLeg { nose: :locked_down, left: :locked_down, right: :disagree }
+  expect panel(rig).warnings == [:gear_unsafe, :doors_open]
+}
+
+test "a false green takes two stuck sensors" {
+  var rig = retracting()
+  rig.stuck.left.downlock_a = true
+  expect panel(rig).lamps.left == :disagree
+  rig.stuck.left.downlock_b = true
+  expect panel(rig).lamps.left == :locked_down
+
+  rig.run(20_000)  // The uplock's sensor then contradicts them.
+  expect panel(rig).lamps.left == :disagree
+}
+
+test "the panel says why the lever isn't followed" {
+  var rig = Rig()
+  expect panel(rig).lever_inhibit is none
+  rig.flight.lever = :up
+  expect panel(rig).lever_inhibit == :weight_on_wheels
+  rig.flight.weight_on = per_leg(_ => false)
+  expect panel(rig).lever_inhibit == :too_slow
+  rig.flight.lever = :down
+  rig.flight.airspeed = 271
+  expect panel(rig).lever_inhibit == :too_fast
+}
+
+fn warnings_at(take rig: Rig, airspeed: u16) -> List<Warning> {
+  rig.flight.airspeed = airspeed
+  panel(rig).warnings
+}
+
+test "the crew is warned of flying too slowly with the gear up, or too fast with it down" {
+  expect warnings_at(cruising(), 139) == [:gear_not_down]
+  expect warnings_at(cruising(), 140).is_empty()
+  expect warnings_at(cruising(), 271).is_empty()
+  expect warnings_at(airborne(), 270).is_empty()
+  expect warnings_at(airborne(), 271) == [:overspeed]
+}
+
+test "a slow leak warns of low fluid before the pressure goes" {
+  var rig = cruising()
+  rig.leaks.supply = 100
+  rig.run(55_000)
+  expect panel(rig).warnings.is_empty()
+  rig.run(1)
+  expect panel(rig).warnings == [:low_fluid]
+  rig.run(30_000)
+  expect panel(rig).warnings == [:low_pressure, :low_fluid]
+}
