@@ -83,6 +83,28 @@ test "a flight loses its fluid, and lands by gravity" {
   })
 }
 
+test "a numbered request runs once, however often it arrives" {
+  with_server(() => {
+    replies = simulate(only: [], () => {
+      tasks.map_index(3, i => send(`{"rig":"a","seq":0,"run_ms":20}`, caller: "caller-{i}"))
+    })
+
+    expect replies.all(reply => reply == replies[0])
+    expect field(replies[0], "seq") == "0" and field(replies[0], "state.time_ms") == "20"
+  })
+}
+
+test "a late request is refused, and so is a different one with the same number" {
+  late = each(`{"rig":"a","seq":6,"run_ms":1}`, `{"rig":"a","seq":7,"run_ms":1}`)
+  with_server(() => {
+    _ = send(`{"rig":"a","seq":7,"run_ms":20}`)
+    _ = send(`{"rig":"a","pump_failed":true}`, caller: "instructor")
+    reply = send(late)
+    expect field(reply, "error") == `"stale"` and field(reply, "last_seq") == "7"
+    expect field(send(`{"rig":"a","seq":9,"run_ms":20}`), "state.time_ms") == "40"
+  })
+}
+
 test "a bad request is refused whole" {
   bad = each(
     `{"rig":"a","run_ms":5`,
@@ -91,6 +113,7 @@ test "a bad request is refused whole" {
     `{"rig":"a","run_ms":-1}`,
     `{"rig":"a","run_ms":60001}`,
     `{"rig":"a","run_ms":5,"flaps":1}`,
+    `{"rig":"a","run_ms":5,"seq":-1}`,
     `{"rig":"a","run_ms":5,"leaks":{"supply":-1}}`,
     `{"rig":"a","run_ms":5,"leaks":{"nose":500001}}`,
     `{"rig":"a","run_ms":5,"lever":"sideways"}`,

@@ -7,10 +7,12 @@ import ./rig { Leaks, Rig, RunMs }
 import ./sensors { Stuck }
 
 pub type RigName = Text where 1 <= it.size <= 64
+pub type Seq = Int where it >= 0
 
 // A setting that's left out stays as it was, and one that's given is replaced whole.
 pub data Request is Json {
   rig: RigName,
+  seq: Seq? = none,
   lever: Lever? = none,
   gravity_drop: Bool? = none,
   airspeed: Knots? = none,
@@ -33,12 +35,18 @@ pub fn Request.apply_to(self, edit rig: Rig) {
   rig.run(@run_ms)
 }
 
-pub table Refusal | detail: Str {
-  full            | "there's no room for another rig"
-}
+pub type Refusal = full | stale(last_seq: Seq)
 
-data Success is Json { ok: Bool = true, rig: RigName, state: Report }
-data Failure is Json { ok: Bool = false, rig: RigName? = none, error: Text, detail: Text }
+data Success is Json { ok: Bool = true, rig: RigName, seq: Seq?, state: Report }
+
+data Failure is Json {
+  ok: Bool = false,
+  rig: RigName? = none,
+  seq: Seq? = none,
+  error: Text,
+  detail: Text,
+  last_seq: Seq? = none,
+}
 
 // Other protocols get no answer. Nor do replies, or two servers could answer each other forever.
 pub fn deserves_reply(datagram: [u8]) -> Bool {
@@ -48,11 +56,25 @@ pub fn deserves_reply(datagram: [u8]) -> Bool {
 pub fn parse(datagram: [u8]) -> Request { json.decode_strict<Request>(datagram) }
 
 pub fn accepted(request: Request, state: Report) -> Text {
-  json.encode(Success { rig: request.rig, state })
+  json.encode(Success { rig: request.rig, seq: request.seq, state })
 }
 
 pub fn refused(request: Request, refusal: Refusal) -> Text {
-  json.encode(Failure { rig: request.rig, error: refusal.name, detail: refusal.detail })
+  json.encode(match refusal {
+    :full => Failure {
+      rig: request.rig,
+      seq: request.seq,
+      error: "full",
+      detail: "there's no room for another rig",
+    }
+    :stale(last_seq) => Failure {
+      rig: request.rig,
+      seq: request.seq,
+      error: "stale",
+      detail: "seq must be above last_seq",
+      last_seq,
+    }
+  })
 }
 
 pub fn malformed(reason: json.Error) -> Text {
