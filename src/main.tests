@@ -105,6 +105,18 @@ test "a late request is refused, and so is a different one with the same number"
   })
 }
 
+test "a reset gives a parked aircraft with no faults, but old requests stay stale" {
+  with_server(() => {
+    takeoff = `{"rig":"a","seq":1,"weight_on":[],"airspeed":160,"lever":"up","run_ms":5000}`
+    _ = send(takeoff)
+    _ = send(`{"rig":"a","leaks":{"supply":300},"run_ms":1000}`)
+    expect field(send(`{"rig":"a","seq":2,"reset":true}`), "state")
+      == field(send(`{"rig":"b"}`), "state")
+    expect field(send(takeoff), "error") == `"stale"`
+    expect field(send(`{"rig":"a","reset":true,"run_ms":3}`), "state.time_ms") == "3"
+  })
+}
+
 test "a bad request is refused whole" {
   bad = each(
     `{"rig":"a","run_ms":5`,

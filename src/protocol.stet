@@ -3,7 +3,7 @@ import json { Json }
 import ./flight { Knots, Lever }
 import ./legs { Leg, PerLeg, per_leg }
 import ./report { Report }
-import ./rig { Leaks, Rig, RunMs }
+import ./rig { Leaks, Rig, RunMs, none_retracted }
 import ./sensors { Stuck }
 
 pub type RigName = Text where 1 <= it.size <= 64
@@ -13,6 +13,7 @@ pub type Seq = Int where it >= 0
 pub data Request is Json {
   rig: RigName,
   seq: Seq? = none,
+  reset: Bool = false,
   lever: Lever? = none,
   gravity_drop: Bool? = none,
   airspeed: Knots? = none,
@@ -25,6 +26,12 @@ pub data Request is Json {
 
 // Changes the rig's settings, and then lets time pass.
 pub fn Request.apply_to(self, edit rig: Rig) {
+  // Weight counts from the start of the request that reports it.
+  claim if @weight_on is some(loaded) and not loaded.is_empty() {
+    none_retracted(old rig.bays, rig.bays)
+  }
+
+  if @reset { rig = Rig() }
   if @lever is some(lever) { rig.flight.lever = lever }
   if @gravity_drop is some(is_pulled) { rig.flight.gravity_drop = is_pulled }
   if @airspeed is some(airspeed) { rig.flight.airspeed = airspeed }

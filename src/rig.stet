@@ -36,7 +36,7 @@ spec fn must_stay_down(flight: Flight) -> Bool {
   flight.weight_on.nose or flight.weight_on.left or flight.weight_on.right or flight.lever == :down
 }
 
-spec fn none_retracted(before: PerLeg<Bay>, after: PerLeg<Bay>) -> Bool {
+pub spec fn none_retracted(before: PerLeg<Bay>, after: PerLeg<Bay>) -> Bool {
   every leg: Leg { not has_retracted(before.at(leg), after.at(leg)) }
 }
 
