@@ -4,6 +4,8 @@
 //
 // It listens only on this machine. Its replies are larger than its requests, so on an open network
 // a forged sender could use it to flood someone else.
+must only panic explicitly
+
 import cli
 import error
 import net

@@ -71,7 +71,7 @@ pub fn Rig.run(edit self, ms: RunMs) {
     @tick()
   }
 
-  @time_ms += ms
+  @time_ms = @time_ms.checked_add(ms) else panic("no rig runs for 290 million years")
 }
 
 fn Rig.tick(edit self) {

@@ -30,6 +30,16 @@ fn main() {
   :ok(socket) = Udp.connect("127.0.0.1", port) else panic("couldn't open a socket")
 
   expect_reply(socket, `{"rig":"a","run_ms":60000}`.pad_end(8192), `"time_ms":60000`)
+  expect_reply(
+    socket,
+    `{"rig":"a","weight_on":[],"airspeed":160,"lever":"up","run_ms":60000}`,
+    `"lamps":{"nose":"locked_up","left":"locked_up","right":"locked_up"}`,
+  )
+  expect_reply(
+    socket,
+    `{"rig":"a","leaks":{"supply":500000},"gravity_drop":true,"run_ms":60000}`,
+    `"lamps":{"nose":"locked_down","left":"locked_down","right":"locked_down"}`,
+  )
   fill_the_lab(socket)
 
   if exec.stop(server, :term, 10s) is not :exited(0) { panic("the server didn't stop cleanly") }

@@ -1,0 +1,33 @@
+// Generated flights, made of any requests that a caller could send.
+import ./bay { Bay }
+import ./flights { retracting }
+
+fn after(requests: [Request]) -> Rig {
+  var rig = retracting()
+  for request in requests { request.apply_to(edit rig) }
+  rig
+}
+
+test "the length of a caller's frames makes no difference" (requests: [Request; 2], frame_ms: u8) {
+  var whole = after(requests), framed = copy whole
+  whole.run(Int(frame_ms) * 20)
+  for _ in 0..20 { framed.run(frame_ms) }
+  expect framed == whole
+}
+
+test "once its faults are mended, a rig with fluid left can land" (requests: [Request; 4]) {
+  var rig = after(requests)
+  parse(`{"rig":"a","stuck":{},"leaks":{},"pump_failed":false,"gravity_drop":false}`)
+    .apply_to(edit rig)
+  parse(`{"rig":"a","lever":"down","airspeed":150,"run_ms":30000}`).apply_to(edit rig)
+  if rig.hydraulics.reservoir > 0 { expect rig.bays == per_leg(_ => Bay.parked()) }
+}
+
+test "a damaged request is read, or refused in JSON" (request: Request, at: Size, byte: u8) {
+  var datagram = json.encode(request).into_bytes()
+  expect parse(datagram) == request
+  datagram[at % datagram.size] = byte
+  _ = parse(datagram) catch reason {
+    expect json.parse(malformed(reason)).at("error").text() == "bad_request"
+  }
+}
