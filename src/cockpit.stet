@@ -4,7 +4,7 @@ import ./legs { PerLeg, per_leg }
 import ./rig { Rig }
 import ./sequencer { Inhibit, max_gear_airspeed }
 
-const landing_airspeed = 140
+const landing_airspeed = 140.0
 const min_normal_psi: Psi = 1400
 const min_normal_reservoir: Volume = 2_000_000
 

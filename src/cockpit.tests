@@ -1,3 +1,4 @@
+import ./flight { Knots }
 import ./flights { airborne, cruising, retracting }
 
 test "the lamps follow healthy gear" {
@@ -38,21 +39,21 @@ test "the panel says why the lever isn't followed" {
   rig.flight.weight_on = per_leg(_ => false)
   expect panel(rig).lever_inhibit == :too_slow
   rig.flight.lever = :down
-  rig.flight.airspeed = 271
+  rig.flight.airspeed = 271.0
   expect panel(rig).lever_inhibit == :too_fast
 }
 
-fn warnings_at(take rig: Rig, airspeed: u16) -> List<Warning> {
+fn warnings_at(take rig: Rig, airspeed: Knots) -> List<Warning> {
   rig.flight.airspeed = airspeed
   panel(rig).warnings
 }
 
 test "the crew is warned of flying too slowly with the gear up, or too fast with it down" {
-  expect warnings_at(cruising(), 139) == [:gear_not_down]
-  expect warnings_at(cruising(), 140).is_empty()
-  expect warnings_at(cruising(), 271).is_empty()
-  expect warnings_at(airborne(), 270).is_empty()
-  expect warnings_at(airborne(), 271) == [:overspeed]
+  expect warnings_at(cruising(), 139.0) == [:gear_not_down]
+  expect warnings_at(cruising(), 140.0).is_empty()
+  expect warnings_at(cruising(), 271.0).is_empty()
+  expect warnings_at(airborne(), 270.0).is_empty()
+  expect warnings_at(airborne(), 271.0) == [:overspeed]
 }
 
 test "a slow leak warns of low fluid before the pressure goes" {

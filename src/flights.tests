@@ -5,7 +5,7 @@ import ./rig { Rig }
 // Just after takeoff, with the gear still down.
 pub fn airborne() -> Rig {
   var rig = Rig()
-  rig.flight.airspeed = 160
+  rig.flight.airspeed = 160.0
   rig.flight.weight_on = per_leg(_ => false)
   rig
 }

@@ -6,7 +6,7 @@ import ./flight { Flight }
 import ./legs { Leg }
 
 // The airflow helps the nose leg down, but above this speed it holds a main leg short of its lock.
-const max_locking_airspeed = 210
+const max_locking_airspeed = 210.0
 const held_by_airflow_at = full_travel * 9 / 10
 
 const door_speed = 400

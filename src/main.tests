@@ -69,7 +69,7 @@ test "a burst line and a failed pump show on the gauges" {
 
 test "a flight loses its fluid, and lands by gravity" {
   with_server(() => {
-    up = send(`{"rig":"a","weight_on":[],"airspeed":160,"lever":"up","run_ms":20000}`)
+    up = send(`{"rig":"a","weight_on":[],"airspeed":160.5,"lever":"up","run_ms":20000}`)
     expect field(up, "state.truth.left") == `{"door":0,"leg":0,"uplock":1,"downlock":0}`
 
     _ = send(`{"rig":"a","leaks":{"supply":300},"run_ms":60000}`)
@@ -130,6 +130,7 @@ test "a bad request is refused whole" {
     `{"rig":"a","run_ms":5,"leaks":{"nose":500001}}`,
     `{"rig":"a","run_ms":5,"lever":"sideways"}`,
     `{"rig":"a","run_ms":5,"airspeed":-1}`,
+    `{"rig":"a","run_ms":5,"airspeed":1e999}`,
     `{"rig":"a","run_ms":5,"weight_on":["tail"]}`,
     `{"rig":"a","run_ms":5,"stuck":{"tail":{"uplock":true}}}`,
     `{"rig":"a","run_ms":5,"stuck":{"left":{"downlock_c":true}}}`,

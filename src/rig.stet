@@ -40,7 +40,7 @@ pub spec fn none_retracted(before: PerLeg<Bay>, after: PerLeg<Bay>) -> Bool {
   every leg: Leg { not has_retracted(before.at(leg), after.at(leg)) }
 }
 
-spec fn falls_freely(flight: Flight) -> Bool { flight.gravity_drop and flight.airspeed <= 210 }
+spec fn falls_freely(flight: Flight) -> Bool { flight.gravity_drop and flight.airspeed <= 210.0 }
 
 pub fn Rig.new() -> Rig { Rig {} }
 

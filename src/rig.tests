@@ -60,18 +60,18 @@ test "settling back on the runway brings rising legs down again" {
 
 test "the gear retracts at 100 knots or more" {
   var rig = airborne()
-  rig.flight.airspeed = each(99, 100)
+  rig.flight.airspeed = each(99.0, 100.0)
   rig.flight.lever = :up
   rig.run(20_000)
-  expect if rig.flight.airspeed == 100 { rig.is_stowed() } else { rig.is_ready_to_land() }
+  expect if rig.flight.airspeed == 100.0 { rig.is_stowed() } else { rig.is_ready_to_land() }
 }
 
 test "the gear extends at 270 knots or less" {
   var rig = cruising()
-  rig.flight.airspeed = each(270, 271)
+  rig.flight.airspeed = each(270.0, 271.0)
   rig.flight.lever = :down
   rig.run(20_000)
-  expect if rig.flight.airspeed == 270 { rig.is_ready_to_land() } else { rig.is_stowed() }
+  expect if rig.flight.airspeed == 270.0 { rig.is_ready_to_land() } else { rig.is_stowed() }
 }
 
 test "a door sensor that's stuck either way strands only its own leg" {
@@ -145,13 +145,13 @@ test "the gravity drop overrides the lever, needs no fluid, and leaves the doors
 
 test "above 210 knots, dropped main legs hang unlocked until the aircraft slows" {
   var rig = cruising()
-  rig.flight.airspeed = 211
+  rig.flight.airspeed = 211.0
   rig.flight.gravity_drop = true
   rig.run(60_000)
   expect rig.bays.nose.is_locked_down()
   expect rig.bays.left.leg == 900_000 and rig.bays.right.leg == 900_000
 
-  rig.flight.airspeed = 210
+  rig.flight.airspeed = 210.0
   rig.run(1500)
   expect rig.bays.left.is_locked_down() and rig.bays.right.is_locked_down()
 }

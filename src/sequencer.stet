@@ -5,8 +5,8 @@ import ./flight { Knots, Lever }
 import ./legs { PerLeg }
 import ./sensors { Sensors }
 
-const min_retraction_airspeed = 100
-pub const max_gear_airspeed = 270
+const min_retraction_airspeed = 100.0
+pub const max_gear_airspeed = 270.0
 
 // A reason not to follow the lever.
 pub type Inhibit = weight_on_wheels | too_slow | too_fast
