@@ -14,3 +14,13 @@
 5. At a low enough airspeed, the gravity drop locks all three legs down, whatever has failed.
 6. A numbered request that arrives twice, or late, never moves the rig again.
 7. A request for one rig never moves another.
+
+## Other rules
+- While the lever is inhibited, a leg whose uplock sensor is on stays up, and any other goes down. So touching the runway or slowing below 100 knots in mid-retraction brings the legs back, and passing 270 knots doesn't stop a leg that has left its uplock.
+- An inhibited lever isn't forgotten. One that was raised on the ground retracts the gear as soon as the aircraft is flying at 100 knots.
+- A part without pressure stays where it is. Only the gravity drop lets a leg fall.
+- The gravity drop works at any airspeed, and stops the leaks in the bays' lines. Stowing its handle gives the gear back to the lever.
+- Mending a leak doesn't bring back the fluid. Only a reset does.
+- A reset keeps the rig's last `seq`, so that a late datagram can't reach the new aircraft. A caller that restarts goes on from `last_seq`, or picks a new name.
+- A rig that was dropped, or lost in a restart, comes back parked with its clock at 0.
+- A datagram gets no reply if it's too long, doesn't begin as a JSON object, or begins as the server's replies do.
