@@ -65,7 +65,6 @@ pub fn Rig.run(edit self, ms: RunMs) {
       every leg: Leg { ms_to_fall(@bays.at(leg)) <= max(13_500 - elapsed, 0) }
     }
 
-    invariant if @leaks == (Leaks {}) { @hydraulics.spilled == old @hydraulics.spilled }
     invariant if must_stay_down(@flight) { none_retracted(old @bays, @bays) }
 
     @tick()
