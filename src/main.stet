@@ -8,7 +8,7 @@ must only panic explicitly
 
 import cli
 import error
-import net
+import net { LocalPort }
 import serving
 import shared_state
 import tasks
@@ -20,7 +20,7 @@ const host: Host = "127.0.0.1"
 const max_datagram_size = 8192
 
 data Options is cli.Cli {
-  port: net.Port,  // the UDP port to listen on, on this machine
+  port: net.Port,  // the UDP port to listen on, or 0 for any that is free
 }
 
 data Datagram { sender: net.Peer, bytes: List<u8> }
@@ -65,7 +65,8 @@ fn main() {
   Options { port } = cli.read<Options>("gear-rig")
   _serving = serving.begin()
   socket = net.listen_udp(host, port)
-  Console.line("listening on UDP port {port}")
+  bound_port = LocalPort.of_socket(socket) else fail error.other("the socket has no port")
+  Console.line("listening on UDP port {bound_port}")
   with Shared = lab.new() {
     tasks.cancel_when(() => serve(socket), () => { _ = Signal.wait_for_term() })
   }
