@@ -60,6 +60,20 @@ test "each wheel senses its own weight" {
   })
 }
 
+test "weight holds the gear down until a request takes it off" {
+  landing = each(`{"rig":"b"}`, `{"rig":"a","weight_on":["right"]}`, `{"rig":"a","reset":true}`)
+  with_server(() => {
+    _ = send(landing)
+    held = send(`{"rig":"a","airspeed":160,"lever":"up","run_ms":20000}`)
+    expect field(held, "state.truth") == field(send(`{"rig":"parked"}`), "state.truth")
+    expect field(held, "state.cockpit.lever_inhibit") == `"weight_on_wheels"`
+
+    // The lever wasn't forgotten.
+    flying = send(`{"rig":"a","weight_on":[],"run_ms":20000}`)
+    expect field(flying, "state.cockpit.lamps.right") == `"locked_up"`
+  })
+}
+
 test "a burst line and a failed pump show on the gauges" {
   with_server(() => {
     reply = send(`{"rig":"a","leaks":{"supply":500000},"pump_failed":true,"run_ms":1}`)

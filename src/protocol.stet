@@ -1,6 +1,6 @@
 // What goes over the wire: one JSON object in each datagram, and one reply to each request.
 import json { Json }
-import ./flight { Knots, Lever }
+import ./flight { Flight, Knots, Lever }
 import ./legs { Leg, PerLeg, per_leg }
 import ./report { Report }
 import ./rig { Leaks, Rig, RunMs, none_retracted }
@@ -24,12 +24,47 @@ pub data Request is Json {
   run_ms: RunMs = 0,
 }
 
+// The rig with this request's settings, before any time passes.
+pub spec fn Request.set_up(self, before: Rig) -> Rig {
+  var rig = if @reset { Rig() } else { before }
+  rig.flight = Flight {
+    lever: @lever else rig.flight.lever,
+    gravity_drop: @gravity_drop else rig.flight.gravity_drop,
+    airspeed: @airspeed else rig.flight.airspeed,
+    weight_on: if @weight_on is some(loaded) {
+      PerLeg { nose: loaded.has(:nose), left: loaded.has(:left), right: loaded.has(:right) }
+    } else {
+      rig.flight.weight_on
+    },
+  }
+
+  if @stuck is some(stuck) {
+    rig.stuck = PerLeg {
+      nose: stuck.nose else Stuck {},
+      left: stuck.left else Stuck {},
+      right: stuck.right else Stuck {},
+    }
+  }
+
+  rig.leaks = @leaks else rig.leaks
+  rig.pump_failed = @pump_failed else rig.pump_failed
+  rig
+}
+
+// Whether any wheel has weight on it during this request. Weight counts from the start of the
+// request that reports it, or that parks the aircraft, until another takes it off.
+pub spec fn Request.is_on_ground(self, before: Rig) -> Bool {
+  if @weight_on is some(loaded) { return not loaded.is_empty() }
+  earlier = before.flight.weight_on
+  @reset or earlier.nose or earlier.left or earlier.right
+}
+
 // Changes the rig's settings, and then lets time pass.
 pub fn Request.apply_to(self, edit rig: Rig) {
-  // Weight counts from the start of the request that reports it.
-  claim if @weight_on is some(loaded) and not loaded.is_empty() {
-    none_retracted(old rig.bays, rig.bays)
-  }
+  // A setting that's left out stays as it was, and one that's given is replaced whole.
+  claim rig.has_settings_of(@set_up(old rig))
+
+  claim if @is_on_ground(old rig) { none_retracted(old rig.bays, rig.bays) }
 
   if @reset { rig = Rig() }
   if @lever is some(lever) { rig.flight.lever = lever }

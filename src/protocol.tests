@@ -1,11 +1,25 @@
-// Generated flights, made of any requests that a caller could send.
 import ./bay { Bay }
 import ./flights { retracting }
 
+// A generated flight, made of any requests that a caller could send.
 fn after(requests: [Request]) -> Rig {
   var rig = retracting()
   for request in requests { request.apply_to(edit rig) }
   rig
+}
+
+test "a request with no settings leaves every one as it was" {
+  var rig = Rig()
+  parse(`{"rig":"a","lever":"up","gravity_drop":true,"airspeed":90,"weight_on":["left"]}`)
+    .apply_to(edit rig)
+  parse(`{"rig":"a","stuck":{"nose":{"uplock":true}},"leaks":{"right":5},"pump_failed":true}`)
+    .apply_to(edit rig)
+  parse(`{"rig":"a","run_ms":10}`).apply_to(edit rig)
+
+  weight_on = PerLeg { nose: false, left: true, right: false }
+  expect rig.flight == Flight { lever: :up, gravity_drop: true, airspeed: 90.0, weight_on }
+  expect rig.stuck == PerLeg { nose: Stuck { uplock: true }, left: Stuck {}, right: Stuck {} }
+  expect rig.leaks == Leaks { right: 5 } and rig.pump_failed
 }
 
 test "the length of a caller's frames makes no difference" (requests: [Request; 2], frame_ms: u8) {

@@ -42,7 +42,21 @@ pub spec fn none_retracted(before: PerLeg<Bay>, after: PerLeg<Bay>) -> Bool {
 
 spec fn falls_freely(flight: Flight) -> Bool { flight.gravity_drop and flight.airspeed <= 210.0 }
 
-pub fn Rig.new() -> Rig { Rig {} }
+pub spec fn Rig.has_settings_of(self, other: Rig) -> Bool {
+  identical(@flight, other.flight)
+    and @stuck == other.stuck
+    and @leaks == other.leaks
+    and @pump_failed == other.pump_failed
+}
+
+pub fn Rig.new() -> Rig {
+  // A new aircraft stands on three locked legs.
+  claim every leg: Leg {
+    result.flight.weight_on.at(leg) and result.bays.at(leg).downlock == full_travel
+  }
+
+  Rig {}
+}
 
 pub fn Rig.sensors(self) -> PerLeg<Sensors> {
   per_leg(leg => sense(@bays.at(leg), @flight.weight_on.at(leg), @stuck.at(leg)))
