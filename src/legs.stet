@@ -18,6 +18,13 @@ pub fn PerLeg.at(self, leg: Leg) -> edit T {
   }
 }
 
+// The claims about each leg find it by `at`, so they wouldn't notice if that mixed two legs up.
+pub proof fn legs_are_found_by_name(values: PerLeg<Int>) {
+  claim values.at(:nose) == values.nose
+  claim values.at(:left) == values.left
+  claim values.at(:right) == values.right
+}
+
 pub fn PerLeg.any(self, matches: fn(T) -> Bool) -> Bool {
   matches(@nose) or matches(@left) or matches(@right)
 }

@@ -20,7 +20,31 @@ pub data Report is Json {
   truth: PerLeg<Positions>,
 }
 
+spec fn Positions.are_those_of(self, bay: Bay) -> Bool {
+  identical(@door, F64(bay.door) / 1_000_000.0)
+    and identical(@leg, F64(bay.leg) / 1_000_000.0)
+    and identical(@uplock, F64(bay.uplock) / 1_000_000.0)
+    and identical(@downlock, F64(bay.downlock) / 1_000_000.0)
+}
+
 pub fn of(rig: Rig) -> Report {
+  // Each leg's truth is where its own parts are, whatever its sensors say.
+  claim every leg: Leg { result.truth.at(leg).are_those_of(rig.bays.at(leg)) }
+
+  // A sensor tells the truth about its own part, unless a caller has stuck it.
+  claim every leg: Leg {
+    bay = rig.bays.at(leg)
+    stuck = rig.stuck.at(leg)
+    result.sensors.at(leg) == Sensors {
+      door_open: stuck.door_open else (bay.door == full_travel),
+      door_closed: stuck.door_closed else (bay.door == 0),
+      uplock: stuck.uplock else (bay.uplock == full_travel),
+      downlock_a: stuck.downlock_a else (bay.downlock == full_travel),
+      downlock_b: stuck.downlock_b else (bay.downlock == full_travel),
+      weight: stuck.weight else rig.flight.weight_on.at(leg),
+    }
+  }
+
   // A leg shows as locked down just when both downlock sensors say so, and the uplock's is off.
   claim every leg: Leg {
     readings = result.sensors.at(leg)
