@@ -68,6 +68,8 @@ pub fn Hydraulics.drive(edit self, actuator: Actuator) -> Travel {
 // itself.
 pub fn Hydraulics.leak(edit self, full_flow: LeakFlow) {
   claim if full_flow == 0 { self == old self }
+  claim 0 <= @spilled - old @spilled <= full_flow
+  claim if full_flow > 0 and old @reserve > 0 { @spilled > old @spilled }
 
   flow = (full_flow * @reserve).ceil_div(reserve_capacity)
   @reserve -= flow

@@ -42,6 +42,26 @@ pub spec fn none_retracted(before: PerLeg<Bay>, after: PerLeg<Bay>) -> Bool {
 
 spec fn falls_freely(flight: Flight) -> Bool { flight.gravity_drop and flight.airspeed <= 210.0 }
 
+// Whether a bay's line is under pressure during the next tick.
+spec fn Rig.is_valve_open(self, leg: Leg) -> Bool {
+  is_inhibited = sequencer.inhibit(@flight.lever, @flight.airspeed, @sensors()) is not none
+  not @flight.gravity_drop
+    and sequencer.command(@flight.lever, is_inhibited, @sensors().at(leg)) is not none
+}
+
+// The total rating of the leaks that run during the next tick.
+spec fn Rig.running_leaks(self) -> Int {
+  @leaks.supply
+    + (if @is_valve_open(:nose) { @leaks.nose } else { 0 })
+    + (if @is_valve_open(:left) { @leaks.left } else { 0 })
+    + (if @is_valve_open(:right) { @leaks.right } else { 0 })
+}
+
+// The total rating of the leaks that could run with these settings.
+spec fn Rig.possible_leaks(self) -> Int {
+  @leaks.supply + if @flight.gravity_drop { 0 } else { @leaks.nose + @leaks.left + @leaks.right }
+}
+
 pub spec fn Rig.has_settings_of(self, other: Rig) -> Bool {
   identical(@flight, other.flight)
     and @stuck == other.stuck
@@ -66,8 +86,8 @@ pub fn Rig.run(edit self, ms: RunMs) {
   // The gear never retracts with weight on the wheels, or with the lever down.
   claim if must_stay_down(old @flight) { none_retracted(old @bays, @bays) }
 
-  // Fluid is lost only through a leak.
-  claim if old @leaks == (Leaks {}) { @hydraulics.spilled == old @hydraulics.spilled }
+  // Fluid is lost only through a leak, no faster than its rating, and never comes back.
+  claim 0 <= @hydraulics.spilled - old @hydraulics.spilled <= ms * @possible_leaks()
 
   // The gravity drop locks every leg down in 13.5 seconds, whatever has failed.
   claim if falls_freely(old @flight) and ms >= 13_500 {
@@ -80,6 +100,7 @@ pub fn Rig.run(edit self, ms: RunMs) {
     }
 
     invariant if must_stay_down(@flight) { none_retracted(old @bays, @bays) }
+    invariant 0 <= @hydraulics.spilled - old @hydraulics.spilled <= elapsed * @possible_leaks()
 
     @tick()
   }
@@ -90,6 +111,12 @@ pub fn Rig.run(edit self, ms: RunMs) {
 fn Rig.tick(edit self) {
   // A leg never moves through a door that isn't fully open.
   claim every leg: Leg { clears_door(old @bays.at(leg), @bays.at(leg)) }
+
+  // A leak spills only while its own line is under pressure, and then it always does.
+  claim 0 <= @hydraulics.spilled - old @hydraulics.spilled <= (old self).running_leaks()
+  claim if (old self).running_leaks() > 0 and old @hydraulics.reserve > 0 {
+    @hydraulics.spilled > old @hydraulics.spilled
+  }
 
   // The gravity handle shuts every bay's valve, so it overrides the lever.
   if @flight.gravity_drop {

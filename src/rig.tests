@@ -117,6 +117,42 @@ test "a leak in a bay's line hides until its valve opens" {
   expect not rig.bays.any(bay => bay.is_locked_down())
 }
 
+fn leak_in(leg: Leg, flow: LeakFlow) -> Leaks {
+  match leg {
+    :nose => Leaks { nose: flow }
+    :left => Leaks { left: flow }
+    :right => Leaks { right: flow }
+  }
+}
+
+test "a bay's leak runs with its own valve, and with no other" {
+  leaking = each(Leg.all)
+  commanded = each(Leg.all)
+  var rig = Rig()
+  rig.leaks = leak_in(leaking, 50)
+  rig.stuck.at(commanded).door_closed = false  // The sequencer keeps trying to close this door.
+  rig.run(1000)
+  expect rig.hydraulics.spilled == if leaking == commanded { 50_000 } else { 0 }
+}
+
+test "the gravity drop stops a bay's leak, but not the supply's" {
+  var rig = cruising()
+  rig.leaks = Leaks { ..leak_in(each(Leg.all), 2000), supply: 7 }
+  rig.flight.lever = each(Lever.all)
+  rig.flight.gravity_drop = true
+  rig.run(20_000)
+  expect rig.hydraulics.spilled == 140_000
+}
+
+test "mending a leak doesn't bring back the fluid" {
+  var rig = Rig()
+  rig.leaks.supply = 100
+  rig.run(10_000)
+  rig.leaks = Leaks {}
+  rig.run(10_000)
+  expect rig.hydraulics.reservoir == 6_500_000
+}
+
 test "the reserve hides a failed pump, but can't even open the doors" {
   var rig = cruising()
   rig.pump_failed = true
