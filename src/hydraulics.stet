@@ -64,12 +64,19 @@ pub fn Hydraulics.drive(edit self, actuator: Actuator) -> Travel {
   flow * actuator.gearing
 }
 
+// Whether a millisecond's loss fits leaks that are rated at `full_flow` in all. They spill no more
+// than that, they spill something if there's any pressure, and only they run the reserve dry.
+pub spec fn spills_through(before: Hydraulics, after: Hydraulics, full_flow: Int) -> Bool {
+  spilled = after.spilled - before.spilled
+  if full_flow > 0 and before.reserve > 0 { return 0 < spilled <= full_flow }
+  spilled == 0 and (after.reserve > 0 or before.reserve == 0)
+}
+
 // A leak slows as the pressure falls. It's rounded up, so that even the smallest never seals
 // itself.
 pub fn Hydraulics.leak(edit self, full_flow: LeakFlow) {
   claim if full_flow == 0 { self == old self }
-  claim 0 <= @spilled - old @spilled <= full_flow
-  claim if full_flow > 0 and old @reserve > 0 { @spilled > old @spilled }
+  claim spills_through(old self, self, full_flow)
 
   flow = (full_flow * @reserve).ceil_div(reserve_capacity)
   @reserve -= flow

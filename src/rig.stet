@@ -1,8 +1,10 @@
 // One simulated airliner's landing gear. It advances a millisecond at a time, and only when asked.
+part proofs/rig
+
 import ./bay { Bay, Command, Motion, clears_door, full_travel, has_retracted }
 import ./flight { Flight }
 import ./gravity { ms_to_fall }
-import ./hydraulics { Actuator, Hydraulics, LeakFlow }
+import ./hydraulics { Actuator, Hydraulics, LeakFlow, spills_through }
 import ./legs { Leg, PerLeg, per_leg }
 import ./sensors { Sensors, Stuck, sense }
 import ./sequencer
@@ -49,10 +51,9 @@ spec fn Rig.is_valve_open(self, leg: Leg) -> Bool {
     and sequencer.command(@flight.lever, is_inhibited, @sensors().at(leg)) is not none
 }
 
-// The total rating of the leaks that run during the next tick.
-spec fn Rig.running_leaks(self) -> Int {
-  @leaks.supply
-    + (if @is_valve_open(:nose) { @leaks.nose } else { 0 })
+// The total rating of the bays' leaks that run during the next tick.
+spec fn Rig.running_bay_leaks(self) -> Int {
+  (if @is_valve_open(:nose) { @leaks.nose } else { 0 })
     + (if @is_valve_open(:left) { @leaks.left } else { 0 })
     + (if @is_valve_open(:right) { @leaks.right } else { 0 })
 }
@@ -60,6 +61,33 @@ spec fn Rig.running_leaks(self) -> Int {
 // The total rating of the leaks that could run with these settings.
 spec fn Rig.possible_leaks(self) -> Int {
   @leaks.supply + if @flight.gravity_drop { 0 } else { @leaks.nose + @leaks.left + @leaks.right }
+}
+
+// The least fluid that could take a bay's parts from one place to another, in hundredths of a
+// microliter. A full stroke takes 250 mL for a door, 20 for a lock, 500 for the nose leg and 1,000
+// for a main leg.
+spec fn fluid_to_move(leg: Leg, before: Bay, after: Bay) -> Int {
+  25 * (after.door - before.door).abs()
+    + 2 * (after.uplock - before.uplock).abs()
+    + 2 * (after.downlock - before.downlock).abs()
+    + (if leg == :nose { 50 } else { 100 }) * (after.leg - before.leg).abs()
+}
+
+spec fn fluid_to_move_all(before: PerLeg<Bay>, after: PerLeg<Bay>) -> Int {
+  opaque
+  fluid_to_move(:nose, before.nose, after.nose)
+    + fluid_to_move(:left, before.left, after.left)
+    + fluid_to_move(:right, before.right, after.right)
+}
+
+// Whether the reserve and `ms` of pumping account for all that has been spilled, and for all
+// movement but a fall.
+spec fn is_paid_for(before: Rig, after: Rig, ms: Int) -> Bool {
+  pumped = if before.pump_failed { 0 } else { 250 * ms }
+  drawn = before.hydraulics.reserve - after.hydraulics.reserve
+  spilled = after.hydraulics.spilled - before.hydraulics.spilled
+  used = if before.flight.gravity_drop { 0 } else { fluid_to_move_all(before.bays, after.bays) }
+  used <= 100 * (pumped + drawn - spilled)
 }
 
 pub spec fn Rig.has_settings_of(self, other: Rig) -> Bool {
@@ -86,6 +114,9 @@ pub fn Rig.run(edit self, ms: RunMs) {
   // The gear never retracts with weight on the wheels, or with the lever down.
   claim if must_stay_down(old @flight) { none_retracted(old @bays, @bays) }
 
+  // The parts get no more fluid than the pump and the reserve can give.
+  claim is_paid_for(old self, self, ms)
+
   // Fluid is lost only through a leak, no faster than its rating, and never comes back.
   claim 0 <= @hydraulics.spilled - old @hydraulics.spilled <= ms * @possible_leaks()
 
@@ -100,9 +131,12 @@ pub fn Rig.run(edit self, ms: RunMs) {
     }
 
     invariant if must_stay_down(@flight) { none_retracted(old @bays, @bays) }
+    invariant is_paid_for(old self, self, elapsed)
     invariant 0 <= @hydraulics.spilled - old @hydraulics.spilled <= elapsed * @possible_leaks()
 
+    spec so_far = @bays
     @tick()
+    proof detours_save_no_fluid(old @bays, so_far, @bays)
   }
 
   @time_ms = @time_ms.checked_add(ms) else panic("no rig runs for 290 million years")
@@ -112,11 +146,10 @@ fn Rig.tick(edit self) {
   // A leg never moves through a door that isn't fully open.
   claim every leg: Leg { clears_door(old @bays.at(leg), @bays.at(leg)) }
 
+  claim is_paid_for(old self, self, 1)
+
   // A leak spills only while its own line is under pressure, and then it always does.
-  claim 0 <= @hydraulics.spilled - old @hydraulics.spilled <= (old self).running_leaks()
-  claim if (old self).running_leaks() > 0 and old @hydraulics.reserve > 0 {
-    @hydraulics.spilled > old @hydraulics.spilled
-  }
+  claim spills_through(old @hydraulics, @hydraulics, @leaks.supply + (old self).running_bay_leaks())
 
   // The gravity handle shuts every bay's valve, so it overrides the lever.
   if @flight.gravity_drop {
@@ -131,6 +164,10 @@ fn Rig.tick(edit self) {
 
 fn Rig.follow_sequencer(edit self) {
   claim every leg: Leg { clears_door(old @bays.at(leg), @bays.at(leg)) }
+  claim is_paid_for(old self, self, 0)
+  claim if not @flight.gravity_drop {
+    spills_through(old @hydraulics, @hydraulics, (old self).running_bay_leaks())
+  }
 
   readings = @sensors()
   is_inhibited = sequencer.inhibit(@flight.lever, @flight.airspeed, readings) is not none
@@ -143,6 +180,9 @@ fn Rig.follow_sequencer(edit self) {
 
 // Opens a bay's valve for one tick. A part that an interlock holds takes no fluid.
 fn Rig.drive(edit self, leg: Leg, command: Command) {
+  claim is_paid_for(old self, self, 0)
+  claim spills_through(old @hydraulics, @hydraulics, @leaks.in_bay(leg))
+
   @hydraulics.leak(@leaks.in_bay(leg))
   has_weight = @flight.has_weight_on_wheels()
   edit bay = @bays.at(leg)

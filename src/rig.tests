@@ -168,6 +168,15 @@ test "the reserve hides a failed pump, but can't even open the doors" {
   expect rig.is_ready_to_land()
 }
 
+test "legs that lose their pressure stay where they are" {
+  var rig = retracting()
+  rig.pump_failed = true
+  rig.leaks.nose = 500_000
+  rig.flight.lever = each(Lever.all)
+  rig.run(5000)
+  expect rig.bays == retracting().bays
+}
+
 test "the gravity drop overrides the lever, needs no fluid, and leaves the doors open" {
   var rig = cruising()
   rig.leaks.supply = 500_000
