@@ -23,6 +23,9 @@ table speed(motion: Motion) -> Travel {
 
 // How long a bay takes to finish falling, if the airflow doesn't hold it.
 pub spec fn ms_to_fall(bay: Bay) -> Int {
+  claim 0 <= result <= 13_500
+  claim if result == 0 { bay.leg == full_travel and bay.downlock == full_travel }
+
   (full_travel - bay.door).ceil_div(door_speed)
     + bay.uplock.ceil_div(lock_speed)
     + (full_travel - bay.leg).ceil_div(leg_speed)

@@ -97,6 +97,19 @@ test "a flight loses its fluid, and lands by gravity" {
   })
 }
 
+test "the gravity handle stays pulled through a caller's frames, until it's stowed" {
+  with_server(() => {
+    up = send(`{"rig":"a","weight_on":[],"airspeed":210,"lever":"up","run_ms":20000}`)
+    _ = send(`{"rig":"a","gravity_drop":true}`, caller: "instructor")
+    for _ in 0..8 { _ = send(`{"rig":"a","run_ms":1500}`) }
+    expect field(send(`{"rig":"a","run_ms":1500}`), "state.cockpit.lamps")
+      == `{"nose":"locked_down","left":"locked_down","right":"locked_down"}`
+
+    stowed = send(`{"rig":"a","gravity_drop":false,"run_ms":20000}`)
+    expect field(stowed, "state.truth") == field(up, "state.truth")
+  })
+}
+
 test "a numbered request runs once, however often it arrives" {
   with_server(() => {
     replies = simulate(only: [], () => {

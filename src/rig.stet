@@ -44,6 +44,13 @@ pub spec fn none_retracted(before: PerLeg<Bay>, after: PerLeg<Bay>) -> Bool {
 
 spec fn falls_freely(flight: Flight) -> Bool { flight.gravity_drop and flight.airspeed <= 210.0 }
 
+// Whether each leg is `ms` nearer to the end of its fall, or has reached it.
+spec fn have_fallen_for(before: PerLeg<Bay>, after: PerLeg<Bay>, ms: Int) -> Bool {
+  every leg: Leg {
+    ms_to_fall(after.at(leg)) == max(ms_to_fall(before.at(leg)) - ms, 0)
+  }
+}
+
 // Whether a bay's line is under pressure during the next tick.
 spec fn Rig.is_valve_open(self, leg: Leg) -> Bool {
   is_inhibited = sequencer.inhibit(@flight.lever, @flight.airspeed, @sensors()) is not none
@@ -125,11 +132,11 @@ pub fn Rig.run(edit self, ms: RunMs) {
     every leg: Leg { @bays.at(leg).downlock == full_travel }
   }
 
-  for elapsed in 0..ms {
-    invariant if falls_freely(@flight) {
-      every leg: Leg { ms_to_fall(@bays.at(leg)) <= max(13_500 - elapsed, 0) }
-    }
+  // That time can be spread over any number of runs.
+  claim if falls_freely(old @flight) { have_fallen_for(old @bays, @bays, ms) }
 
+  for elapsed in 0..ms {
+    invariant if falls_freely(@flight) { have_fallen_for(old @bays, @bays, elapsed) }
     invariant if must_stay_down(@flight) { none_retracted(old @bays, @bays) }
     invariant is_paid_for(old self, self, elapsed)
     invariant 0 <= @hydraulics.spilled - old @hydraulics.spilled <= elapsed * @possible_leaks()
@@ -147,6 +154,7 @@ fn Rig.tick(edit self) {
   claim every leg: Leg { clears_door(old @bays.at(leg), @bays.at(leg)) }
 
   claim is_paid_for(old self, self, 1)
+  claim if falls_freely(@flight) { have_fallen_for(old @bays, @bays, 1) }
 
   // A leak spills only while its own line is under pressure, and then it always does.
   claim spills_through(old @hydraulics, @hydraulics, @leaks.supply + (old self).running_bay_leaks())
