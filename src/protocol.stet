@@ -64,6 +64,9 @@ pub fn Request.apply_to(self, edit rig: Rig) {
   // A setting that's left out stays as it was, and one that's given is replaced whole.
   claim rig.has_settings_of(@set_up(old rig))
 
+  // Nothing moves the parts but `run_ms` ticks with those settings.
+  claim @set_up(old rig).runs_safely_to(rig, @run_ms)
+
   claim if @is_on_ground(old rig) { none_retracted(old rig.bays, rig.bays) }
 
   if @reset { rig = Rig() }

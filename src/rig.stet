@@ -97,6 +97,37 @@ spec fn is_paid_for(before: Rig, after: Rig, ms: Int) -> Bool {
   used <= 100 * (pumped + drawn - spilled)
 }
 
+// A claim can't call a method that edits, so this stands in for `tick`.
+fn Rig.ticked(take self) -> Rig {
+  claim never panics
+  claim terminates
+  claim identical(result.flight, old @flight)
+  claim is_safe_step(old @flight, old @bays, result.bays)
+
+  @tick()
+  self
+}
+
+// The rig as it stands `ms` into a run. Its clock isn't set until the run ends.
+pub spec fn Rig.after(self, ms: Int) -> Rig {
+  claim identical(result.flight, @flight)
+
+  if ms <= 0 { self } else { @after(ms - 1).ticked() }
+}
+
+// Whether `end` is this rig after `ms` ticks and nothing else, and each tick kept the rules on
+// doors and weight. A run's two ends can't show that, since a door may open and close in between.
+pub spec fn Rig.runs_safely_to(self, end: Rig, ms: Int) -> Bool {
+  end.time_ms == @time_ms + ms
+    and identical(@after(ms), Rig { ..end, time_ms: @time_ms })
+    and every at in 0..ms { is_safe_step(@flight, @after(at).bays, @after(at + 1).bays) }
+}
+
+spec fn is_safe_step(flight: Flight, before: PerLeg<Bay>, after: PerLeg<Bay>) -> Bool {
+  (every leg: Leg { clears_door(before.at(leg), after.at(leg)) })
+    and (not must_stay_down(flight) or none_retracted(before, after))
+}
+
 pub spec fn Rig.has_settings_of(self, other: Rig) -> Bool {
   identical(@flight, other.flight)
     and @stuck == other.stuck
@@ -118,6 +149,8 @@ pub fn Rig.sensors(self) -> PerLeg<Sensors> {
 }
 
 pub fn Rig.run(edit self, ms: RunMs) {
+  claim (old self).runs_safely_to(self, ms)
+
   // The gear never retracts with weight on the wheels, or with the lever down.
   claim if must_stay_down(old @flight) { none_retracted(old @bays, @bays) }
 
@@ -136,6 +169,7 @@ pub fn Rig.run(edit self, ms: RunMs) {
   claim if falls_freely(old @flight) { have_fallen_for(old @bays, @bays, ms) }
 
   for elapsed in 0..ms {
+    invariant identical(self, (old self).after(elapsed))
     invariant if falls_freely(@flight) { have_fallen_for(old @bays, @bays, elapsed) }
     invariant if must_stay_down(@flight) { none_retracted(old @bays, @bays) }
     invariant is_paid_for(old self, self, elapsed)
