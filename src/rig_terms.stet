@@ -1,0 +1,103 @@
+// The terms that claims about a rig are written in. The server runs none of this.
+part of rig
+
+spec fn must_stay_down(flight: Flight) -> Bool {
+  flight.weight_on.nose or flight.weight_on.left or flight.weight_on.right or flight.lever == :down
+}
+
+pub spec fn none_retracted(before: PerLeg<Bay>, after: PerLeg<Bay>) -> Bool {
+  every leg: Leg { not has_retracted(before.at(leg), after.at(leg)) }
+}
+
+spec fn falls_freely(flight: Flight) -> Bool { flight.gravity_drop and flight.airspeed <= 210.0 }
+
+// Whether each leg is `ms` nearer to the end of its fall, or has reached it.
+spec fn have_fallen_for(before: PerLeg<Bay>, after: PerLeg<Bay>, ms: Int) -> Bool {
+  every leg: Leg {
+    ms_to_fall(after.at(leg)) == max(ms_to_fall(before.at(leg)) - ms, 0)
+  }
+}
+
+// Whether a bay's line is under pressure during the next tick.
+spec fn Rig.is_valve_open(self, leg: Leg) -> Bool {
+  is_inhibited = sequencer.inhibit(@flight.lever, @flight.airspeed, @sensors()) is not none
+  not @flight.gravity_drop
+    and sequencer.command(@flight.lever, is_inhibited, @sensors().at(leg)) is not none
+}
+
+// The total rating of the bays' leaks that run during the next tick.
+spec fn Rig.running_bay_leaks(self) -> Int {
+  (if @is_valve_open(:nose) { @leaks.nose } else { 0 })
+    + (if @is_valve_open(:left) { @leaks.left } else { 0 })
+    + (if @is_valve_open(:right) { @leaks.right } else { 0 })
+}
+
+// The total rating of the leaks that could run with these settings.
+spec fn Rig.possible_leaks(self) -> Int {
+  @leaks.supply + if @flight.gravity_drop { 0 } else { @leaks.nose + @leaks.left + @leaks.right }
+}
+
+// The least fluid that could take a bay's parts from one place to another, in hundredths of a
+// microliter. A full stroke takes 250 mL for a door, 20 for a lock, 500 for the nose leg and 1,000
+// for a main leg.
+spec fn fluid_to_move(leg: Leg, before: Bay, after: Bay) -> Int {
+  25 * (after.door - before.door).abs()
+    + 2 * (after.uplock - before.uplock).abs()
+    + 2 * (after.downlock - before.downlock).abs()
+    + (if leg == :nose { 50 } else { 100 }) * (after.leg - before.leg).abs()
+}
+
+spec fn fluid_to_move_all(before: PerLeg<Bay>, after: PerLeg<Bay>) -> Int {
+  opaque
+  fluid_to_move(:nose, before.nose, after.nose)
+    + fluid_to_move(:left, before.left, after.left)
+    + fluid_to_move(:right, before.right, after.right)
+}
+
+// Whether the reserve and `ms` of pumping account for all that has been spilled, and for all
+// movement but a fall.
+spec fn is_paid_for(before: Rig, after: Rig, ms: Int) -> Bool {
+  pumped = if before.pump_failed { 0 } else { 250 * ms }
+  drawn = before.hydraulics.reserve - after.hydraulics.reserve
+  spilled = after.hydraulics.spilled - before.hydraulics.spilled
+  used = if before.flight.gravity_drop { 0 } else { fluid_to_move_all(before.bays, after.bays) }
+  used <= 100 * (pumped + drawn - spilled)
+}
+
+// A claim can't call a method that edits, so this stands in for `tick`.
+fn Rig.ticked(take self) -> Rig {
+  claim never panics
+  claim terminates
+  claim identical(result.flight, old @flight)
+  claim is_safe_step(old @flight, old @bays, result.bays)
+
+  @tick()
+  self
+}
+
+// The rig as it stands `ms` into a run. Its clock isn't set until the run ends.
+pub spec fn Rig.after(self, ms: Int) -> Rig {
+  claim identical(result.flight, @flight)
+
+  if ms <= 0 { self } else { @after(ms - 1).ticked() }
+}
+
+// Whether `end` is this rig after `ms` ticks and nothing else, and each tick kept the rules on
+// doors and weight. A run's two ends can't show that, since a door may open and close in between.
+pub spec fn Rig.runs_safely_to(self, end: Rig, ms: Int) -> Bool {
+  end.time_ms == @time_ms + ms
+    and identical(@after(ms), Rig { ..end, time_ms: @time_ms })
+    and every at in 0..ms { is_safe_step(@flight, @after(at).bays, @after(at + 1).bays) }
+}
+
+spec fn is_safe_step(flight: Flight, before: PerLeg<Bay>, after: PerLeg<Bay>) -> Bool {
+  (every leg: Leg { clears_door(before.at(leg), after.at(leg)) })
+    and (not must_stay_down(flight) or none_retracted(before, after))
+}
+
+pub spec fn Rig.has_settings_of(self, other: Rig) -> Bool {
+  identical(@flight, other.flight)
+    and @stuck == other.stuck
+    and @leaks == other.leaks
+    and @pump_failed == other.pump_failed
+}
