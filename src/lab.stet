@@ -1,7 +1,7 @@
 // The rigs that the server holds, by name.
 import shared_state { SharedState, Table, Visitor }
 import ./protocol { Refusal, Request }
-import ./rig { Rig }
+import ./rig { Rig, none_retracted }
 
 const max_rigs = 10_000
 const abandoned_after = 1h
@@ -16,9 +16,22 @@ spec fn Bench.has_reached(self, seq: Int) -> Bool {
   @last_numbered?.seq is some(last_seq) and seq <= last_seq
 }
 
+spec fn Bench.is_repeat(self, request: Request) -> Bool {
+  request.seq is not none and @last_numbered == request
+}
+
+spec fn Bench.is_stale(self, request: Request) -> Bool {
+  request.seq is some(seq) and @has_reached(seq) and not @is_repeat(request)
+}
+
+spec fn Bench.is_idle(self, now: MonotonicTime) -> Bool { now - @last_used >= 1h }
+
 // A repeat of the last numbered request succeeds without running again, so that a caller can retry
 // when a reply is lost.
 fn Bench.handle(edit self, request: Request) fails Refusal {
+  claim if (old self).is_stale(request) { fails :stale(_) } else { succeeds }
+  claim if succeeds and not (old self).is_repeat(request) { request.leads(old @rig, @rig) }
+
   if request.seq is some(seq) {
     if @last_numbered == request { return }
     if @last_numbered?.seq is some(last_seq) and seq <= last_seq { fail :stale(last_seq) }
@@ -35,8 +48,86 @@ fn Lab.visit_tables(edit self, edit visitor: Visitor) { @benches.visit(edit visi
 
 pub fn new() -> SharedState<Lab> { shared_state.new(Lab {}, Lab.visit_tables) }
 
+// The bench that a request for this name would find.
+spec fn Lab.bench_for(self, name: Text, now: MonotonicTime) -> Bench {
+  @benches.get(name) else Bench { last_used: now }
+}
+
+spec fn Lab.lacks_room_for(self, name: Text) -> Bool {
+  not @benches.has(name) and @benches.size() == 10_000
+}
+
+// Whether each rig is as it was, or else had been idle for an hour and is gone.
+spec fn keeps_busy_rigs(before: Lab, after: Lab, now: MonotonicTime) -> Bool {
+  every name: Text {
+    was_idle = before.benches.get(name) is some(bench) and bench.is_idle(now)
+    identical(after.benches.get(name), before.benches.get(name))
+      or (was_idle and not after.benches.has(name))
+  }
+}
+
+// This avoids `retain`, since a proof can't tell which rows that keeps.
+fn Lab.make_room(edit self, now: MonotonicTime) fails Refusal {
+  claim if succeeds { @benches.size() < old @benches.size() }
+  claim if fails { fails :full and identical(self, old self) }
+  claim keeps_busy_rigs(old self, self, now)
+
+  abandoned = @benches.keys_where((_, bench) => now - bench.last_used >= abandoned_after)
+  prove every name in abandoned { @benches.get(name) is some(bench) and bench.is_idle(now) }
+  if abandoned.is_empty() { fail :full }
+  for dropped, name in abandoned {
+    invariant keeps_busy_rigs(old self, self, now)
+    invariant if dropped == 0 {
+      identical(self, old self)
+    } else {
+      @benches.size() < old @benches.size()
+    }
+
+    @benches.remove(name)
+  }
+}
+
 // Carries out a request, on a new rig if its name is new, and returns the rig as it then stands.
 pub fn Lab.handle(edit self, request: Request, now: MonotonicTime) -> Rig fails Refusal {
+  spec found = (old self).bench_for(request.rig, now)
+
+  // The rig that's returned is the one that's kept, so the next request starts from it.
+  claim if succeeds {
+    @benches.get(request.rig) is some(after)
+      and identical(after.rig, result)
+      and after.last_used == now
+  }
+
+  // The gear never retracts with weight on the wheels, whichever request put it there.
+  claim if succeeds and request.is_on_ground(found.rig) {
+    none_retracted(found.rig.bays, result.bays)
+  }
+
+  // Any request but a repeat is carried out, within the rules on doors, fluid and the gravity drop.
+  claim if succeeds {
+    if found.is_repeat(request) {
+      identical(result, found.rig)
+    } else {
+      request.leads(found.rig, result)
+    }
+  }
+
+  // A request is refused only for its number or for lack of room, and a refusal changes nothing.
+  claim if found.is_stale(request) {
+    fails :stale(_)
+  } else {
+    succeeds or (fails :full and (old self).lacks_room_for(request.rig))
+  }
+
+  claim if fails { identical(self, old self) }
+
+  // A rig is dropped only to make room, and only if it has been idle for an hour.
+  claim every name: Text {
+    if (old @benches).get(name) is some(before) and not @benches.has(name) {
+      (old self).lacks_room_for(request.rig) and before.is_idle(now)
+    }
+  }
+
   // A request's number is remembered, and one that arrives twice or late doesn't move the rig.
   claim if succeeds and request.seq is some(seq) {
     @benches.get(request.rig) is some(after) and after.has_reached(seq)
@@ -50,6 +141,12 @@ pub fn Lab.handle(edit self, request: Request, now: MonotonicTime) -> Rig fails 
     }
   }
 
+  // Only a numbered request changes which number is the last.
+  claim if succeeds {
+    @bench_for(request.rig, now).last_numbered
+      == if request.seq is none { found.last_numbered } else { request }
+  }
+
   // A request for one rig never moves another.
   claim every name: Text {
     if name != request.rig and @benches.get(name) is some(after) {
@@ -57,10 +154,7 @@ pub fn Lab.handle(edit self, request: Request, now: MonotonicTime) -> Rig fails 
     }
   }
 
-  if not @benches.has(request.rig) and @benches.size() >= max_rigs {
-    @benches.retain((_, bench) => now - bench.last_used < abandoned_after)
-    if @benches.size() >= max_rigs { fail :full }
-  }
+  if not @benches.has(request.rig) and @benches.size() >= max_rigs { @make_room(now) }
 
   var bench = @benches.get(request.rig) else Bench { last_used: now }
   bench.handle(request)

@@ -3,7 +3,9 @@ import json { Json }
 import ./flight { Flight, Knots, Lever }
 import ./legs { Leg, PerLeg, per_leg }
 import ./report { Report }
-import ./rig { Leaks, Rig, RunMs, none_retracted }
+import ./rig {
+  Leaks, Rig, RunMs, falls_freely, have_fallen_for, is_loss_explained, is_paid_for, none_retracted,
+}
 import ./sensors { Stuck }
 
 pub type RigName = Text where 1 <= it.size <= 64
@@ -59,14 +61,20 @@ pub spec fn Request.is_on_ground(self, before: Rig) -> Bool {
   @reset or earlier.nose or earlier.left or earlier.right
 }
 
+// Whether carrying this request out leads from one rig to the other, within every rule of a run.
+pub spec fn Request.leads(self, before: Rig, after: Rig) -> Bool {
+  opaque
+  start = @set_up(before)
+  after.has_settings_of(start)
+    and start.runs_safely_to(after, @run_ms)
+    and is_paid_for(start, after, @run_ms)
+    and is_loss_explained(start, after, @run_ms)
+    and (not falls_freely(start.flight) or have_fallen_for(start.bays, after.bays, @run_ms))
+}
+
 // Changes the rig's settings, and then lets time pass.
 pub fn Request.apply_to(self, edit rig: Rig) {
-  // A setting that's left out stays as it was, and one that's given is replaced whole.
-  claim rig.has_settings_of(@set_up(old rig))
-
-  // Nothing moves the parts but `run_ms` ticks with those settings.
-  claim @set_up(old rig).runs_safely_to(rig, @run_ms)
-
+  claim @leads(old rig, rig)
   claim if @is_on_ground(old rig) { none_retracted(old rig.bays, rig.bays) }
 
   if @reset { rig = Rig() }

@@ -57,7 +57,7 @@ pub fn Rig.run(edit self, ms: RunMs) {
   claim is_paid_for(old self, self, ms)
 
   // Fluid is lost only through a leak, no faster than its rating, and never comes back.
-  claim 0 <= @hydraulics.spilled - old @hydraulics.spilled <= ms * @possible_leaks()
+  claim is_loss_explained(old self, self, ms)
 
   // The gravity drop locks every leg down in 13.5 seconds, whatever has failed.
   claim if falls_freely(old @flight) and ms >= 13_500 {
@@ -72,7 +72,7 @@ pub fn Rig.run(edit self, ms: RunMs) {
     invariant if falls_freely(@flight) { have_fallen_for(old @bays, @bays, elapsed) }
     invariant if must_stay_down(@flight) { none_retracted(old @bays, @bays) }
     invariant is_paid_for(old self, self, elapsed)
-    invariant 0 <= @hydraulics.spilled - old @hydraulics.spilled <= elapsed * @possible_leaks()
+    invariant is_loss_explained(old self, self, elapsed)
 
     spec so_far = @bays
     @tick()

@@ -9,10 +9,12 @@ pub spec fn none_retracted(before: PerLeg<Bay>, after: PerLeg<Bay>) -> Bool {
   every leg: Leg { not has_retracted(before.at(leg), after.at(leg)) }
 }
 
-spec fn falls_freely(flight: Flight) -> Bool { flight.gravity_drop and flight.airspeed <= 210.0 }
+pub spec fn falls_freely(flight: Flight) -> Bool {
+  flight.gravity_drop and flight.airspeed <= 210.0
+}
 
 // Whether each leg is `ms` nearer to the end of its fall, or has reached it.
-spec fn have_fallen_for(before: PerLeg<Bay>, after: PerLeg<Bay>, ms: Int) -> Bool {
+pub spec fn have_fallen_for(before: PerLeg<Bay>, after: PerLeg<Bay>, ms: Int) -> Bool {
   every leg: Leg {
     ms_to_fall(after.at(leg)) == max(ms_to_fall(before.at(leg)) - ms, 0)
   }
@@ -32,9 +34,11 @@ spec fn Rig.running_bay_leaks(self) -> Int {
     + (if @is_valve_open(:right) { @leaks.right } else { 0 })
 }
 
-// The total rating of the leaks that could run with these settings.
-spec fn Rig.possible_leaks(self) -> Int {
-  @leaks.supply + if @flight.gravity_drop { 0 } else { @leaks.nose + @leaks.left + @leaks.right }
+// Whether the leaks that could run with these settings account for all that was lost in `ms`.
+pub spec fn is_loss_explained(before: Rig, after: Rig, ms: Int) -> Bool {
+  leaks = before.leaks
+  in_bays = if before.flight.gravity_drop { 0 } else { leaks.nose + leaks.left + leaks.right }
+  0 <= after.hydraulics.spilled - before.hydraulics.spilled <= ms * (leaks.supply + in_bays)
 }
 
 // The least fluid that could take a bay's parts from one place to another, in hundredths of a
@@ -56,7 +60,7 @@ spec fn fluid_to_move_all(before: PerLeg<Bay>, after: PerLeg<Bay>) -> Int {
 
 // Whether the reserve and `ms` of pumping account for all that has been spilled, and for all
 // movement but a fall.
-spec fn is_paid_for(before: Rig, after: Rig, ms: Int) -> Bool {
+pub spec fn is_paid_for(before: Rig, after: Rig, ms: Int) -> Bool {
   pumped = if before.pump_failed { 0 } else { 250 * ms }
   drawn = before.hydraulics.reserve - after.hydraulics.reserve
   spilled = after.hydraulics.spilled - before.hydraulics.spilled
