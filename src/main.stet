@@ -26,6 +26,15 @@ data Options is cli.Cli {
 data Datagram { sender: net.Peer, bytes: List<u8> }
 
 fn reply_to(bytes: [u8]) -> Text {
+  // The lab gets the request as it was read, and the caller hears of the rig that the lab returned.
+  claim before lab.Lab.handle(_, handled, _) {
+    last protocol.parse(bytes) returned parsed and identical(handled, parsed)
+  }
+
+  claim before protocol.accepted(_, state) {
+    any lab.Lab.handle(_, _, _) returned kept { identical(state, report.of(kept)) }
+  }
+
   request = protocol.parse(bytes) catch reason { return protocol.malformed(reason) }
   now = Clock.monotonic()
   rig = shared_state.change(Shared, (state, _) => state.handle(request, now)) catch refusal {

@@ -28,6 +28,26 @@ test "each rig has a clock of its own, which runs only when asked" {
   })
 }
 
+fn for_each_leg(value: Str) -> Text { "\{\"nose\":{value},\"left\":{value},\"right\":{value}}" }
+
+test "a new rig's reply describes a parked aircraft, and has no other fields" {
+  lamps = for_each_leg(`"locked_down"`)
+  truth = for_each_leg(`{"door":0,"leg":1,"uplock":0,"downlock":1}`)
+  sensors = for_each_leg(
+    `{"door_open":false,"door_closed":true,"uplock":false,`
+      + `"downlock_a":true,"downlock_b":true,"weight":true}`
+  )
+  expected = `{"ok":true,"rig":"a","state":{"time_ms":0,`
+    + `"cockpit":{"lamps":`
+    + lamps
+    + `,"warnings":[]},"sensors":`
+    + sensors
+    + `,"hydraulics":{"psi":3000,"reserve_ml":500,"reservoir_ml":7500},"truth":`
+    + truth
+    + `}}`
+  with_server(() => { expect send(`{"rig":"a"}`) == expected })
+}
+
 test "callers that run one rig at once each get their own turn" {
   with_server(() => {
     replies = simulate(only: [], () => {
@@ -128,6 +148,8 @@ test "a late request is refused, and so is a different one with the same number"
     _ = send(`{"rig":"a","pump_failed":true}`, caller: "instructor")
     reply = send(late)
     expect field(reply, "error") == `"stale"` and field(reply, "last_seq") == "7"
+    expect field(reply, "ok") == "false"
+    expect field(reply, "rig") == `"a"` and field(reply, "seq") == field(late, "seq")
     expect field(send(`{"rig":"a","seq":9,"run_ms":20}`), "state.time_ms") == "40"
   })
 }
