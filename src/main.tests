@@ -1,6 +1,6 @@
 // These tests run the real main on a simulated network and clock.
 import json
-import server/scenarios { checkpoint, send_sigterm, udp_connect_to, write_bytes }
+import server/scenarios { checkpoint, kill, send_sigterm, start, udp_connect_to, write_bytes }
 
 with scenarios
 
@@ -171,6 +171,7 @@ test "a bad request is refused whole" {
     `{"rig":"a","run_ms":5`,
     `{"run_ms":5}`,
     `{"rig":"","run_ms":5}`,
+    "\{\"rig\":\"{"a".repeat(65)}\"}",
     `{"rig":"a","run_ms":-1}`,
     `{"rig":"a","run_ms":60001}`,
     `{"rig":"a","run_ms":5,"flaps":1}`,
@@ -181,6 +182,7 @@ test "a bad request is refused whole" {
     `{"rig":"a","run_ms":5,"airspeed":-1}`,
     `{"rig":"a","run_ms":5,"airspeed":1e999}`,
     `{"rig":"a","run_ms":5,"weight_on":["tail"]}`,
+    `{"rig":"a","run_ms":5,"weight_on":["left"],"weight_on":[]}`,
     `{"rig":"a","run_ms":5,"stuck":{"tail":{"uplock":true}}}`,
     `{"rig":"a","run_ms":5,"stuck":{"left":{"downlock_c":true}}}`,
   )
@@ -195,6 +197,23 @@ test "other protocols and the server's own replies get no answer" {
     expect send([0, 1, 0, 0]) == ""
     expect send(send(`{"rig":"a"}`)) == ""
     expect send(send(`{}`)) == ""
+  })
+}
+
+test "a datagram over 8,192 bytes gets no answer, and moves nothing" {
+  with_server(() => {
+    expect send(`{"rig":"a","run_ms":5}`.pad_end(8193)) == ""
+    expect field(send(`{"rig":"a","run_ms":1}`.pad_start(8192)), "state.time_ms") == "1"
+  })
+}
+
+test "a restart parks every rig, and forgets its numbers" {
+  with_server(() => {
+    parked = send(`{"rig":"a","seq":1}`)
+    _ = send(`{"rig":"a","seq":2,"weight_on":[],"airspeed":160,"lever":"up","run_ms":5000}`)
+    kill()
+    start(["--port", "8090"])
+    expect send(`{"rig":"a","seq":1}`) == parked
   })
 }
 

@@ -58,6 +58,32 @@ test "settling back on the runway brings rising legs down again" {
   expect rig.is_ready_to_land()
 }
 
+test "weight that no sensor reports stops rising legs where they are" {
+  var rig = retracting()
+  rig.stuck = per_leg(_ => Stuck { weight: false })
+  rig.flight.weight_on.at(each(Leg.all)) = true
+  rig.run(20_000)
+  expect rig.bays == retracting().bays
+}
+
+test "slowing below 100 knots brings rising legs down again, but leaves stowed ones up" {
+  var rising = retracting(), stowed = cruising()
+  rising.flight.airspeed = 99.9
+  stowed.flight.airspeed = 99.9
+  rising.run(20_000)
+  stowed.run(20_000)
+  expect rising.is_ready_to_land() and stowed.is_stowed()
+}
+
+test "passing 270 knots doesn't stop a leg that has left its uplock" {
+  var rig = cruising()
+  rig.flight.lever = :down
+  while rig.bays.any(bay => bay.is_locked_up()) { rig.run(1) }
+  rig.flight.airspeed = 300.0
+  rig.run(20_000)
+  expect rig.is_ready_to_land()
+}
+
 test "the gear retracts at 100 knots or more" {
   var rig = airborne()
   rig.flight.airspeed = each(99.0, 100.0)
