@@ -1,6 +1,7 @@
 // What the crew sees. Like the sequencer, the panel knows the gear only through its sensors.
+import ./bay { full_travel }
 import ./hydraulics { Psi, Volume }
-import ./legs { PerLeg, per_leg }
+import ./legs { Leg, PerLeg, per_leg }
 import ./rig { Rig }
 import ./sequencer { Inhibit, max_gear_airspeed }
 
@@ -22,6 +23,25 @@ table lamp(uplock: Bool, downlock_a: Bool, downlock_b: Bool) -> Lamp {
 }
 
 pub fn panel(rig: Rig) -> Panel {
+  // A lamp shows a disagreement just when its lock sensors contradict each other. Otherwise it
+  // shows locked up just when the uplock's sensor does.
+  claim every leg: Leg {
+    locks = rig.sensors().at(leg)
+    contradict = locks.downlock_a != locks.downlock_b or (locks.uplock and locks.downlock_a)
+    (result.lamps.at(leg) == :disagree) == contradict
+      and (result.lamps.at(leg) == :locked_up) == (locks.uplock and not contradict)
+  }
+
+  // While either of its downlock sensors works, no leg is unlocked for landing without a warning.
+  claim every leg: Leg {
+    stuck = rig.stuck.at(leg)
+    has_working_sensor = stuck.downlock_a is none or stuck.downlock_b is none
+    if has_working_sensor and rig.bays.at(leg).downlock < full_travel {
+      (rig.flight.lever == :up or result.warnings.has(:gear_unsafe))
+        and (rig.flight.airspeed >= 140.0 or result.warnings.has(:gear_not_down))
+    }
+  }
+
   flight = rig.flight
   sensors = rig.sensors()
   lamps = per_leg(leg => {

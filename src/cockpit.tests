@@ -1,5 +1,7 @@
 import ./flight { Knots }
 import ./flights { airborne, cruising, retracting }
+import ./legs { Leg }
+import ./sensors { Stuck }
 
 test "the lamps follow healthy gear" {
   expect panel(Rig()).lamps == per_leg(_ => Lamp.locked_down)
@@ -12,7 +14,7 @@ test "the lamps follow healthy gear" {
 
 test "one dead downlock sensor takes away a leg's green, and keeps its door open" {
   var rig = cruising()
-  rig.stuck.right.downlock_b = false
+  rig.stuck.right = each(Stuck { downlock_a: false }, Stuck { downlock_b: false })
   rig.flight.lever = :down
   rig.run(20_000)
   expect rig.bays.right.is_locked_down()
@@ -54,6 +56,27 @@ test "the crew is warned of flying too slowly with the gear up, or too fast with
   expect warnings_at(cruising(), 271.0).is_empty()
   expect warnings_at(airborne(), 270.0).is_empty()
   expect warnings_at(airborne(), 271.0) == [:overspeed]
+}
+
+test "one bay that doesn't read as stowed is enough for a warning" {
+  leg = each(Leg.all)
+  var rig = cruising()
+  rig.stuck.at(leg) = Stuck { uplock: false }
+  expect warnings_at(rig, 271.0) == [:gear_unsafe, :overspeed]
+  rig.stuck.at(leg) = Stuck { door_closed: false }
+  expect warnings_at(rig, 271.0) == [:doors_open, :overspeed]
+}
+
+test "the pressure is low once it's below 1,400 psi" {
+  var rig = Rig()
+  rig.pump_failed = true
+  rig.leaks.supply = 100
+  for _ in 0..5000 {
+    rig.run(1)
+    expect panel(rig).warnings.has(:low_pressure) == (rig.hydraulics.psi() < 1400)
+  }
+
+  expect panel(rig).warnings == [:low_pressure]
 }
 
 test "a slow leak warns of low fluid before the pressure goes" {
