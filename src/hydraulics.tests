@@ -20,3 +20,10 @@ test "without the pump, the reserve drives a part until it stalls" {
   while hydraulics.drive(actuator) > 0 {}
   expect actuator.stall_psi <= hydraulics.psi() < actuator.stall_psi + 60
 }
+
+test "the pump gives 250 mL a second" {
+  var hydraulics = Hydraulics.charged()
+  hydraulics.leak(500_000)
+  for _ in 0..1000 { hydraulics.pump() }
+  expect hydraulics.reserve == 250_000
+}

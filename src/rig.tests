@@ -1,5 +1,6 @@
 import ./flight { Lever }
 import ./flights { airborne, cruising, retracting }
+import ./hydraulics { Psi }
 
 fn Rig.is_stowed(self) -> Bool {
   @bays.all(bay => bay.is_locked_up() and bay.is_door_closed())
@@ -75,6 +76,15 @@ test "slowing below 100 knots brings rising legs down again, but leaves stowed o
   expect rising.is_ready_to_land() and stowed.is_stowed()
 }
 
+test "passing 270 knots before the legs unlock closes their doors again" {
+  var rig = cruising()
+  rig.flight.lever = :down
+  rig.run(1000)
+  rig.flight.airspeed = 300.0
+  rig.run(20_000)
+  expect rig.is_stowed()
+}
+
 test "passing 270 knots doesn't stop a leg that has left its uplock" {
   var rig = cruising()
   rig.flight.lever = :down
@@ -107,6 +117,47 @@ test "a door sensor that's stuck either way strands only its own leg" {
   rig.run(20_000)
   expect rig.bays.left.is_locked_up()
   expect rig.bays.nose == Bay.parked() and rig.bays.right == Bay.parked()
+}
+
+test "a door that always reads as closed is left open, once its leg is through" {
+  var rig = cruising()
+  rig.stuck.left.door_closed = true
+  rig.flight.lever = :down
+  rig.run(20_000)
+  expect rig.bays.left.is_locked_down() and rig.bays.left.is_door_open()
+}
+
+test "a part that an interlock holds takes no fluid" {
+  var rig = cruising()
+  rig.stuck = per_leg(_ => Stuck { door_open: true })
+  rig.pump_failed = true
+  rig.flight.lever = :down
+  rig.run(1000)
+  expect rig.hydraulics == Hydraulics.charged()
+}
+
+// The legs are partway up, and have only what's left in the reserve.
+fn retracting_at(psi: Psi) -> Rig {
+  var rig = retracting()
+  rig.pump_failed = true
+  rig.leaks.supply = 500
+  while rig.hydraulics.psi() > psi { rig.run(1) }
+  rig.leaks.supply = 0
+  rig
+}
+
+test "a main leg needs over 1,200 psi to rise" {
+  psi = each(1200, 1220)
+  var rig = retracting_at(psi)
+  rig.run(1)
+  expect (rig.bays.left.leg < retracting_at(psi).bays.left.leg) == (psi > 1200)
+}
+
+test "a pressure that can't lift any leg still lowers them all" {
+  var rig = retracting_at(500)
+  rig.flight.lever = :down
+  rig.run(1)
+  expect Leg.all.all(leg => rig.bays.at(leg).leg > retracting_at(500).bays.at(leg).leg)
 }
 
 test "a small leak slows the gear, and spills about what it's rated at" {
@@ -225,6 +276,24 @@ test "above 210 knots, dropped main legs hang unlocked until the aircraft slows"
   rig.flight.airspeed = 210.0
   rig.run(1500)
   expect rig.bays.left.is_locked_down() and rig.bays.right.is_locked_down()
+}
+
+test "the airflow holds a main leg that was dropped in mid-travel" {
+  var rig = retracting()
+  rig.flight.airspeed = 211.0
+  rig.flight.gravity_drop = true
+  rig.run(20_000)
+  expect 900_000 <= rig.bays.left.leg < 900_100
+}
+
+test "the airflow doesn't stop a leg that's fully down from locking" {
+  var rig = airborne()
+  rig.flight.lever = :up
+  while rig.bays.left.is_locked_down() { rig.run(1) }
+  rig.flight.airspeed = 211.0
+  rig.flight.gravity_drop = true
+  rig.run(500)
+  expect rig.bays.left.is_locked_down()
 }
 
 test "stowing the gravity handle gives the gear back to the lever" {
