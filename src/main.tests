@@ -200,6 +200,10 @@ test "other protocols and the server's own replies get no answer" {
   })
 }
 
+test "a rig that's named ok isn't taken for a reply" {
+  with_server(() => { expect field(send(`{"rig":"ok"}`), "ok") == "true" })
+}
+
 test "a datagram over 8,192 bytes gets no answer, and moves nothing" {
   with_server(() => {
     expect send(`{"rig":"a","run_ms":5}`.pad_end(8193)) == ""
@@ -224,4 +228,12 @@ test "the server stops cleanly when it's told to" {
     send_sigterm()
     expect since.exit_codes() == [0]
   })
+}
+
+test "a rig is idle by the server's clock, and not by its own" with Shared = lab.new() {
+  for i in 0..10_000 { _ = reply_to("\{\"rig\":\"{i}\"}") }
+  _ = tasks.sleep(59m)
+  expect field(reply_to(`{"rig":"new","run_ms":60000}`), "error") == `"full"`
+  _ = tasks.sleep(1m)
+  expect field(reply_to(`{"rig":"new"}`), "ok") == "true"
 }

@@ -45,3 +45,8 @@ test "a damaged request is read, or refused in JSON" (request: Request, at: Size
     expect json.parse(malformed(reason)).at("error").text() == "bad_request"
   }
 }
+
+test "a full lab's refusal says which request it answers" {
+  reply = refused(Request { rig: "a", seq: 3 }, :full)
+  expect reply.starts_with(`{"ok":false,"rig":"a","seq":3,"error":"full","detail":`)
+}

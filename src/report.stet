@@ -28,6 +28,9 @@ spec fn Positions.are_those_of(self, bay: Bay) -> Bool {
 }
 
 pub fn of(rig: Rig) -> Report {
+  claim result.time_ms == rig.time_ms
+  claim result.cockpit == cockpit.panel(rig)
+
   // Each leg's truth is where its own parts are, whatever its sensors say.
   claim every leg: Leg { result.truth.at(leg).are_those_of(rig.bays.at(leg)) }
 
