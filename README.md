@@ -74,12 +74,35 @@ The sequencer goes by the sensors, so a stuck one can strand a leg or leave a do
 The gravity drop overrides the lever and leaves the doors open. Above 210 knots, the airflow holds the main legs short of their locks.
 
 ## What's proved
-For any flight and any faults:
-- With weight on any wheel, or with the lever down, no leg rises and no downlock loosens.
-- A leg moves only while its door is fully open, and the door stays fully open until the leg is locked. A reset replaces the aircraft, and doesn't count as movement.
-- A leg shows as locked down exactly when both of its downlock sensors say so and its uplock sensor is off. If either downlock sensor works, such a leg really is down and locked.
-- Fluid is never created, and is lost only through a leak. Only the pump fills the reserve, by no more than its rate each time it runs, and the distance that an actuator gives matches the fluid that it takes. That the rig runs the pump once a millisecond, and moves each part by its own actuator, is only tested.
-- At 210 knots or less, the gravity drop has all three legs locked down after a run of 13.5 seconds.
-- A numbered request that arrives twice, or late, doesn't move its rig, for as long as the server keeps that rig. A request never moves another rig, though it may drop one to make room.
+These hold for any requests and any faults.
 
-These are only tested: the timings and the slowing, that healthy gear ends up where the lever does, the airspeed inhibits, the other lamps and the warnings, that only idle rigs are dropped, reading and writing JSON, and the socket. The ranges of a request's fields are checked as it arrives.
+**The gear**
+- With weight on any wheel, or with the lever down, no leg rises and no downlock loosens, in any millisecond of a run. The weight may come from this request, an earlier one, a reset or a new rig.
+- In every millisecond, a leg moves only while its door is fully open, and the door stays fully open until the leg is locked. A reset replaces the aircraft, and doesn't count as movement.
+- At 210 knots or less, the gravity drop has all three legs locked down after 13.5 seconds, in one run or in several.
+
+**The fluid**
+- Fluid is never created, and is lost only through a leak, no faster than the leak's rating. A bay's leak spills only while its own valve is open, and never during a gravity drop. A leak under pressure always spills something.
+- The reserve and 250 mL/s from a working pump cover all that a run spills, and all that its parts move, other than by gravity.
+
+**What a caller is told**
+- Each leg's `truth` is where its own parts are, and each sensor reads its own part, or what it's stuck at.
+- A leg shows as locked down exactly when both of its downlock sensors say so and its uplock sensor is off. The other lamps follow the lock sensors exactly too.
+- If either of a leg's downlock sensors works, it shows as locked down only if it is. If it isn't, there's a `gear_unsafe` warning with the lever down, and `gear_not_down` below 140 knots.
+
+**Requests**
+- A setting that's left out stays as it was, unless the request resets the rig, and one that's given is replaced whole.
+- A request is carried out unless it's a repeat, its `seq` is stale, or it names a new rig when there are 10,000. A refusal changes nothing.
+- The rig that's reported is the one that's kept for the next request.
+- A numbered request that arrives twice, or late, doesn't move its rig, for as long as the server keeps that rig.
+- A request never moves another rig. It drops one only to make room, and only if that rig has been idle for an hour.
+
+**Where the proofs stop.** They begin with a request that has been read from its JSON, and end with the state that's written into the reply. They rely on Stet's `shared_state` to commit each change once, in turn. The ranges of a request's fields are checked at run time, as it arrives.
+
+**Only tested:**
+- what the sequencer commands, and so when a valve is open, the airspeed inhibits, and that healthy gear ends up where the lever does
+- the timings, the slowing, the stall pressures, the exact amount that a leak spills, and that the airflow holds a dropped leg above 210 knots
+- the gauges, the other warnings, and that no warning is raised without cause
+- that the rest of a new or reset rig is as described, beyond its weight and its locked legs
+- that `full` is given only when no rig is idle, and the `last_seq` in a refusal
+- reading and writing JSON, which datagrams get no reply, callers that act at once, and the socket
