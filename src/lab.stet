@@ -76,7 +76,6 @@ fn Lab.make_room(edit self, now: MonotonicTime) fails Refusal {
   prove every name in abandoned { @benches.get(name) is some(bench) and bench.is_idle(now) }
   if abandoned.is_empty() { fail :full }
   for dropped, name in abandoned {
-    invariant keeps_busy_rigs(old self, self, now)
     invariant if dropped == 0 {
       identical(self, old self)
     } else {

@@ -68,12 +68,14 @@ pub fn Rig.run(edit self, ms: RunMs) {
   claim if falls_freely(old @flight) { have_fallen_for(old @bays, @bays, ms) }
 
   for elapsed in 0..ms {
+    // Each rule holds of the ticks so far.
     invariant identical(self, (old self).after(elapsed))
     invariant if falls_freely(@flight) { have_fallen_for(old @bays, @bays, elapsed) }
     invariant if must_stay_down(@flight) { none_retracted(old @bays, @bays) }
     invariant is_paid_for(old self, self, elapsed)
     invariant is_loss_explained(old self, self, elapsed)
 
+    // A part may turn back, so its net movement costs no more than its ticks did.
     spec so_far = @bays
     @tick()
     proof detours_save_no_fluid(old @bays, so_far, @bays)

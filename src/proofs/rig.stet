@@ -5,6 +5,7 @@ proof fn detours_save_no_fluid(first: PerLeg<Bay>, via: PerLeg<Bay>, last: PerLe
   claim fluid_to_move_all(first, last)
     <= fluid_to_move_all(first, via) + fluid_to_move_all(via, last)
 
+  // It holds of each bay, and so of their sum.
   detour_saves_no_fluid(:nose, first.nose, via.nose, last.nose)
   detour_saves_no_fluid(:left, first.left, via.left, last.left)
   detour_saves_no_fluid(:right, first.right, via.right, last.right)
