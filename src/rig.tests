@@ -67,6 +67,20 @@ test "weight that no sensor reports stops rising legs where they are" {
   expect rig.bays == retracting().bays
 }
 
+test "weight that no sensor reports keeps a raised leg from locking up" {
+  var rig = retracting()
+  while rig.bays.nose.leg > 0 { rig.run(1) }
+  at_touchdown = rig.bays
+  rig.stuck.left.weight = false
+  rig.flight.weight_on.left = true
+  rig.run(20_000)
+  expect rig.bays == at_touchdown
+
+  rig.stuck.left.weight = none
+  rig.run(20_000)
+  expect rig.is_ready_to_land()
+}
+
 test "slowing below 100 knots brings rising legs down again, but leaves stowed ones up" {
   var rising = retracting(), stowed = cruising()
   rising.flight.airspeed = 99.9
