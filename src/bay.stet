@@ -51,9 +51,9 @@ pub spec fn clears_door(before: Bay, after: Bay) -> Bool {
   after.leg == before.leg or (before.door == full_travel and after.door == full_travel)
 }
 
-// Whether the leg has risen at all, or its downlock has loosened.
+// Whether any stage of a retraction has advanced: the downlock, the leg or the uplock.
 pub spec fn has_retracted(before: Bay, after: Bay) -> Bool {
-  after.leg < before.leg or after.downlock < before.downlock
+  after.downlock < before.downlock or after.leg < before.leg or after.uplock > before.uplock
 }
 
 // Returns what has to move next to carry out a command, or none if it's done. It depends only on
