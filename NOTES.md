@@ -7,7 +7,7 @@
 - **What if both downlock sensors are stuck on?** They agree, so the leg shows as locked down when it isn't, unless the uplock sensor contradicts them. That's kept, as a failure worth studying.
 
 ## Rules that must always hold
-1. The gear never retracts with weight on the wheels.
+1. The gear never retracts with weight on the wheels: no leg unlocks from down, rises or locks up.
 2. A leg never moves through a door that isn't fully open, and a door never closes on a leg.
 3. A leg shows as locked down only when both of its lock sensors agree.
 4. The parts get no more fluid than the pump and the reserve can give, and fluid is lost only through a leak.

@@ -82,7 +82,7 @@ pub fn Bay.allows(self, motion: Motion, has_weight: Bool) -> Bool {
     :engage_downlock => @leg == full_travel
     :release_downlock => @is_door_open() and not has_weight
     :raise_leg => @is_door_open() and @downlock == 0 and not has_weight
-    :engage_uplock => @leg == 0
+    :engage_uplock => @leg == 0 and not has_weight
   }
 }
 
