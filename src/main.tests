@@ -192,6 +192,16 @@ test "a bad request is refused whole" {
   })
 }
 
+test "a bad request's detail names the field that's at fault" {
+  (bad, path) = each(
+    (`{"rig":"a","flaps":1}`, "flaps"),
+    (`{"rig":"a","stuck":{"left":{"squat":true}}}`, "stuck.left.squat"),
+    (`{"rig":"\ud800"}`, "rig"),
+    (`{"rig":"a","leaks":{"nose":500001}}`, "leaks.nose"),
+  )
+  with_server(() => { expect field(send(bad), "detail").contains(path) })
+}
+
 test "other protocols and the server's own replies get no answer" {
   with_server(() => {
     expect send([0, 1, 0, 0]) == ""
