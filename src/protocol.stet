@@ -131,5 +131,5 @@ pub fn refused(request: Request, refusal: Refusal) -> Text {
 }
 
 pub fn malformed(reason: json.Error) -> Text {
-  json.encode(Failure { error: "bad_request", detail: "{reason}" })
+  json.encode(Failure { error: "bad_request", detail: reason.public_message() })
 }
