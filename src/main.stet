@@ -35,6 +35,16 @@ fn reply_to(bytes: [u8]) -> Text {
     any lab.Lab.handle(_, _, _) returned kept { identical(state, report.of(kept)) }
   }
 
+  // A caller is refused only if its request couldn't be read, or for the reason that the lab gave.
+  claim before protocol.malformed(_) { protocol.parse failed _ }
+  claim before protocol.refused(_, told) {
+    any lab.Lab.handle(_, _, _) failed given { told == given }
+  }
+
+  claim protocol.accepted returned result
+    or protocol.refused returned result
+    or protocol.malformed returned result
+
   request = protocol.parse(bytes) catch reason { return protocol.malformed(reason) }
   now = Clock.monotonic()
   rig = shared_state.change(Shared, (state, _) => state.handle(request, now)) catch refusal {
@@ -45,6 +55,9 @@ fn reply_to(bytes: [u8]) -> Text {
 }
 
 fn answer(socket: net.Socket, datagram: Datagram) {
+  // One datagram changes the lab once at most.
+  claim shared_state.change.calls.size <= 1
+
   if not protocol.deserves_reply(datagram.bytes) { return }
 
   // A reply that can't be sent is like one that's lost, and the caller will ask again.
