@@ -1,6 +1,6 @@
 // The rigs that the server holds, by name.
 import shared_state { SharedState, Table, Visitor }
-import ./protocol { Refusal, Request }
+import ./protocol { Refusal, Request, Seq }
 import ./rig { Rig, none_retracted }
 
 const max_rigs = 10_000
@@ -57,6 +57,10 @@ spec fn Lab.lacks_room_for(self, name: Text) -> Bool {
   not @benches.has(name) and @benches.size() == 10_000
 }
 
+spec fn Lab.has_idle_rig(self, now: MonotonicTime) -> Bool {
+  any name: Text { @benches.get(name) is some(bench) and bench.is_idle(now) }
+}
+
 // Whether each rig is as it was, or else had been idle for an hour and is gone.
 spec fn keeps_busy_rigs(before: Lab, after: Lab, now: MonotonicTime) -> Bool {
   every name: Text {
@@ -70,10 +74,15 @@ spec fn keeps_busy_rigs(before: Lab, after: Lab, now: MonotonicTime) -> Bool {
 fn Lab.make_room(edit self, now: MonotonicTime) fails Refusal {
   claim if succeeds { @benches.size() < old @benches.size() }
   claim if fails { fails :full and identical(self, old self) }
+  claim if fails { not (old self).has_idle_rig(now) }
   claim keeps_busy_rigs(old self, self, now)
 
   abandoned = @benches.keys_where((_, bench) => now - bench.last_used >= abandoned_after)
   prove every name in abandoned { @benches.get(name) is some(bench) and bench.is_idle(now) }
+  prove every name: Text {
+    if @benches.get(name) is some(bench) and bench.is_idle(now) { abandoned.has(name) }
+  }
+
   if abandoned.is_empty() { fail :full }
   for dropped, name in abandoned {
     invariant if dropped == 0 {
@@ -119,6 +128,12 @@ pub fn Lab.handle(edit self, request: Request, now: MonotonicTime) -> Rig fails 
   }
 
   claim if fails { identical(self, old self) }
+
+  // A refusal tells the truth: no rig could have been dropped, or this is the number to go on from.
+  claim if fails :full { not (old self).has_idle_rig(now) }
+  claim every seq: Seq {
+    if fails :stale(seq) { found.last_numbered?.seq == seq }
+  }
 
   // A rig is dropped only to make room, and only if it has been idle for an hour.
   claim every name: Text {

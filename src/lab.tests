@@ -11,6 +11,17 @@ test "a full lab makes room only by dropping abandoned rigs" {
   expect lab.handle(Request { rig: "rig-1" }, start + 1h).time_ms == 0
 }
 
+test "one idle rig is enough to make room, and its numbers go with it" {
+  start = Clock.monotonic()
+  var lab = Lab {}
+  _ = lab.handle(Request { rig: "idle", seq: 9 }, start)
+  for i in 1..max_rigs { _ = lab.handle(Request { rig: "rig-{i}" }, start + 1m) }
+
+  expect lab.handle(Request { rig: "new" }, start + 1h) == Rig()
+  expect lab.handle(Request { rig: "idle", seq: 1 }, start + 1h) fails :full
+  expect lab.handle(Request { rig: "idle", seq: 1 }, start + 2h) == Rig()
+}
+
 test "an idle rig is kept for as long as there's room" {
   start = Clock.monotonic()
   var lab = Lab {}
