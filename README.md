@@ -77,7 +77,7 @@ The gravity drop overrides the lever and leaves the doors open. Above 210 knots,
 These hold for any requests and any faults.
 
 **The gear**
-- With weight on any wheel, or with the lever down, no downlock loosens, no leg rises and no uplock engages, in any millisecond of a run. The weight may come from this request, an earlier one, a reset or a new rig.
+- With weight on any wheel, with the lever down, in a gravity drop or below 100 knots, no downlock loosens, no leg rises and no uplock engages, in any millisecond of a run. The weight may come from this request, an earlier one, a reset or a new rig.
 - In every millisecond, a leg moves only while its door is fully open, and the door stays fully open until the leg is locked. A reset replaces the aircraft, and doesn't count as movement.
 - At 210 knots or less, the gravity drop has all three legs locked down after 13.5 seconds, in one run or in several.
 

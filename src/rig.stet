@@ -50,7 +50,8 @@ pub fn Rig.sensors(self) -> PerLeg<Sensors> {
 pub fn Rig.run(edit self, ms: RunMs) {
   claim (old self).runs_safely_to(self, ms)
 
-  // The gear never retracts with weight on the wheels, or with the lever down.
+  // The gear never retracts with weight on the wheels, with the lever down, in a gravity drop or
+  // below 100 knots.
   claim if must_stay_down(old @flight) { none_retracted(old @bays, @bays) }
 
   // The parts get no more fluid than the pump and the reserve can give.

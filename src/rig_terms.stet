@@ -2,7 +2,8 @@
 part of rig
 
 spec fn must_stay_down(flight: Flight) -> Bool {
-  flight.weight_on.nose or flight.weight_on.left or flight.weight_on.right or flight.lever == :down
+  has_weight = flight.weight_on.nose or flight.weight_on.left or flight.weight_on.right
+  has_weight or flight.lever == :down or flight.gravity_drop or flight.airspeed < 100.0
 }
 
 pub spec fn none_retracted(before: PerLeg<Bay>, after: PerLeg<Bay>) -> Bool {
