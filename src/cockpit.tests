@@ -45,6 +45,19 @@ test "the panel says why the lever isn't followed" {
   expect panel(rig).lever_inhibit == :too_fast
 }
 
+test "the panel doesn't know of weight that no sensor reports" {
+  var rig = airborne()
+  rig.flight.lever = :up
+  rig.flight.weight_on.left = true
+  rig.stuck.left.weight = false
+  rig.run(20_000)
+  expect panel(rig) == Panel {
+    lamps: per_leg(_ => Lamp.locked_down),
+    warnings: [:gear_unsafe, :doors_open],
+    lever_inhibit: none,
+  }
+}
+
 fn warnings_at(take rig: Rig, airspeed: Knots) -> List<Warning> {
   rig.flight.airspeed = airspeed
   panel(rig).warnings
@@ -56,6 +69,15 @@ test "the crew is warned of flying too slowly with the gear up, or too fast with
   expect warnings_at(cruising(), 271.0).is_empty()
   expect warnings_at(airborne(), 270.0).is_empty()
   expect warnings_at(airborne(), 271.0) == [:overspeed]
+}
+
+test "dropped gear counts as down, but is unsafe until the lever matches it" {
+  var rig = cruising()
+  rig.flight.gravity_drop = true
+  rig.run(13_500)
+  expect warnings_at(rig, 130.0) == [:gear_unsafe, :doors_open]
+  rig.flight.lever = :down
+  expect warnings_at(rig, 130.0) == [:doors_open]
 }
 
 test "one bay that doesn't read as stowed is enough for a warning" {

@@ -54,7 +54,15 @@ test "weight on one wheel holds every leg down, even if its sensor is stuck" {
 
 test "settling back on the runway brings rising legs down again" {
   var rig = retracting()
-  rig.flight.weight_on.left = true
+  rig.flight.weight_on.at(each(Leg.all)) = true
+  rig.run(20_000)
+  expect rig.is_ready_to_land()
+}
+
+test "any one weight sensor that's stuck on keeps the gear down in the air" {
+  var rig = airborne()
+  rig.stuck.at(each(Leg.all)).weight = true
+  rig.flight.lever = :up
   rig.run(20_000)
   expect rig.is_ready_to_land()
 }
@@ -122,6 +130,16 @@ test "the gear extends at 270 knots or less" {
   rig.flight.lever = :down
   rig.run(20_000)
   expect if rig.flight.airspeed == 270.0 { rig.is_ready_to_land() } else { rig.is_stowed() }
+}
+
+test "an uplock sensor that's stuck off lets its leg down while the lever is inhibited" {
+  (lever, airspeed) = each((Lever.down, 300.0), (Lever.up, 90.0))
+  var rig = cruising()
+  rig.stuck.left.uplock = false
+  rig.flight.lever = lever
+  rig.flight.airspeed = airspeed
+  rig.run(20_000)
+  expect rig.bays == PerLeg { ..cruising().bays, left: Bay.parked() }
 }
 
 test "a door sensor that's stuck either way strands only its own leg" {
@@ -281,7 +299,8 @@ test "the gravity drop overrides the lever, needs no fluid, and leaves the doors
 
 test "above 210 knots, dropped main legs hang unlocked until the aircraft slows" {
   var rig = cruising()
-  rig.flight.airspeed = 211.0
+  rig.flight.airspeed = each(211.0, 400.0)
+  rig.flight.lever = each(Lever.all)
   rig.flight.gravity_drop = true
   rig.run(60_000)
   expect rig.bays.nose.is_locked_down()
