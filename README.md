@@ -57,7 +57,7 @@ A reply is `{"ok": true, "rig": …, "seq": …, "state": …}`, with `seq` only
 | `sensors` | For each leg, the switches `door_open`, `door_closed`, `uplock`, `downlock_a`, `downlock_b` and `weight`. |
 | `cockpit.lamps` | For each leg, `locked_down`, `locked_up`, `unlocked`, or `disagree` if its lock sensors contradict each other. |
 | `cockpit.warnings` | Any of `gear_unsafe` (a lamp doesn't match the lever), `gear_not_down` (below 140 knots), `doors_open`, `overspeed` (not stowed above 270 knots), `low_pressure` (below 1,400 psi) and `low_fluid` (below 2 L in the reservoir). |
-| `cockpit.lever_inhibit` | Only there if the lever is overruled. Retraction is by `weight_on_wheels` or `too_slow` (below 100 knots), and extension by `too_fast` (above 270). |
+| `cockpit.lever_inhibit` | Only there if the sequencer overrules the lever. Retraction is by `weight_on_wheels` (on any weight sensor) or `too_slow` (below 100 knots), and extension by `too_fast` (above 270). |
 | `hydraulics` | `psi`, `reserve_ml` and `reservoir_ml`. |
 | `truth` | For each leg, how far its `door` is open, its `leg` is extended, and its `uplock` and `downlock` are engaged, from 0 to 1. |
 
@@ -92,7 +92,8 @@ These hold for any requests and any faults.
 
 **Requests**
 - A setting that's left out stays as it was, unless the request resets the rig, and one that's given is replaced whole.
-- A request is carried out unless it's a repeat, its `seq` is stale, or it names a new rig when there are 10,000. A refusal changes nothing.
+- A request is carried out unless it's a repeat, its `seq` is stale, or it names a new rig when there are 10,000 and none has been idle for an hour. A refusal changes nothing, and its `last_seq` is the rig's last.
+- One datagram changes the rigs once at most.
 - The rig that's reported is the one that's kept for the next request.
 - A numbered request that arrives twice, or late, doesn't move its rig, for as long as the server keeps that rig.
 - A request never moves another rig. It drops one only to make room, and only if that rig has been idle for an hour.
@@ -100,9 +101,9 @@ These hold for any requests and any faults.
 **Where the proofs stop.** They begin with a request that has been read from its JSON, and end with the state that's written into the reply. They rely on Stet's `shared_state` to commit each change once, in turn. The ranges of a request's fields are checked at run time, as it arrives.
 
 **Only tested:**
-- what the sequencer commands, and so when a valve is open, the airspeed inhibits, and that healthy gear ends up where the lever does
+- what the sequencer commands, and so when a valve is open, the inhibit above 270 knots, and that healthy gear ends up where the lever does
 - the timings, the slowing, the stall pressures, the exact amount that a leak spills, and that the airflow holds a dropped leg above 210 knots
-- the gauges, the other warnings, and that no warning is raised without cause
+- the gauges, `lever_inhibit`, the other warnings, and that no warning is raised without cause
 - that the rest of a new or reset rig is as described, beyond its weight and its locked legs
-- that `full` is given only when no rig is idle, and the `last_seq` in a refusal
+- that the server applies each request to the rigs that it keeps, and not to a copy, and tells idle rigs by its own clock
 - reading and writing JSON, which datagrams get no reply, callers that act at once, and the socket

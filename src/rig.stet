@@ -9,7 +9,7 @@ import ./legs { Leg, PerLeg, per_leg }
 import ./sensors { Sensors, Stuck, sense }
 import ./sequencer
 
-// One request may simulate up to a minute, so that it can't keep other callers waiting.
+// A request may simulate up to a minute, so that no single one keeps other callers waiting long.
 pub type RunMs = Int where 0 <= it <= 60_000
 
 // The supply line is always under pressure. A bay's own line is only while its valve is open.
