@@ -5,7 +5,7 @@ A UDP server that simulates an invented airliner's landing gear, for flight comp
     stet build
     tmp/main --port 9000
 
-It listens on 127.0.0.1 only, and keeps its rigs in memory. This flight loses its fluid, and lands by gravity:
+It listens on 127.0.0.1 only, trusts its callers not to disturb each other, and keeps its rigs in memory. This flight loses its fluid, and lands by gravity:
 
 ```python
 import json, socket
@@ -65,6 +65,8 @@ A refusal changes nothing. It has `"ok": false`, a `detail` in words, and one of
 - `bad_request`: the JSON is malformed, or a field is unknown or out of range.
 - `stale`: the `seq` isn't above the rig's last, which is given as `last_seq`.
 - `full`: there are 10,000 rigs, all used within the hour. Any that were idle for longer would have been dropped to make room.
+
+**A lost rig comes back looking healthy.** If your rig was dropped, or the server restarted, your next request gets `ok` and a parked aircraft, which shows three greens and no faults. Its last `seq` is gone too, so a retry runs again. You can tell by `time_ms`, which starts again from 0, and so falls short of the time that you've run since your last reset.
 
 ## The aircraft
 Each bay opens its door, releases one lock, moves its leg, engages the other lock and closes its door. That takes about 16 seconds. The pump moves 250 mL/s from a 7.5 L reservoir into a 500 mL reserve, which is at 3,000 psi when it's full. The three legs want 525 mL/s, so the pressure sags and they all slow down. Below 1,200 psi, a main leg can't be lifted.

@@ -231,6 +231,20 @@ test "a restart parks every rig, and forgets its numbers" {
   })
 }
 
+test "a rig that was lost shows three greens, and its clock gives it away" {
+  with_server(() => {
+    _ = send(`{"rig":"a","weight_on":[],"airspeed":160,"lever":"up","run_ms":20000}`)
+    expect field(send(`{"rig":"a","pump_failed":true,"run_ms":20}`), "state.time_ms") == "20020"
+    kill()
+    start(["--port", "8090"])
+
+    reply = send(`{"rig":"a","run_ms":20}`)
+    expect field(reply, "ok") == "true" and field(reply, "state.time_ms") == "20"
+    expect field(reply, "state.cockpit.lamps") == for_each_leg(`"locked_down"`)
+    expect field(reply, "state.cockpit.warnings") == "[]"
+  })
+}
+
 test "the server stops cleanly when it's told to" {
   with_server(() => {
     expect field(send(`{"rig":"a"}`), "ok") == "true"
