@@ -66,6 +66,11 @@ A refusal changes nothing. It has `"ok": false`, a `detail` in words, and one of
 - `stale`: the `seq` isn't above the rig's last, which is given as `last_seq`.
 - `full`: there are 10,000 rigs, all used within the hour. Any that were idle for longer would have been dropped to make room.
 
+A refusal also has your `rig` and `seq`, so you can match it to its request. A `bad_request` comes before the other two, and has whichever of those fields it can read:
+- Each is there if it would be valid in an accepted request, whatever else is wrong. Only the object's own fields count, and not those nested in it.
+- One that's missing or invalid is left out. So is one that appears twice, even with the same value.
+- Both are left out if the datagram isn't one well-formed JSON object in UTF-8.
+
 **A lost rig comes back looking healthy.** If your rig was dropped, or the server restarted, your next request gets `ok` and a parked aircraft, which shows three greens and no faults. Its last `seq` is gone too, so a retry runs again. You can tell by `time_ms`, which starts again from 0, and so falls short of the time that you've run since your last reset.
 
 ## The aircraft

@@ -36,7 +36,7 @@ fn reply_to(bytes: [u8]) -> Text {
   }
 
   // A caller is refused only if its request couldn't be read, or for the reason that the lab gave.
-  claim before protocol.malformed(_) { protocol.parse failed _ }
+  claim before protocol.malformed(_, _) { protocol.parse failed _ }
   claim before protocol.refused(_, told) {
     any lab.Lab.handle(_, _, _) failed given { told == given }
   }
@@ -45,7 +45,7 @@ fn reply_to(bytes: [u8]) -> Text {
     or protocol.refused returned result
     or protocol.malformed returned result
 
-  request = protocol.parse(bytes) catch reason { return protocol.malformed(reason) }
+  request = protocol.parse(bytes) catch reason { return protocol.malformed(bytes, reason) }
   now = Clock.monotonic()
   rig = shared_state.change(Shared, (state, _) => state.handle(request, now)) catch refusal {
     return protocol.refused(request, refusal)

@@ -202,11 +202,71 @@ test "a bad request's detail names the field that's at fault" {
   with_server(() => { expect field(send(bad), "detail").contains(path) })
 }
 
+// Sends a datagram that has to be a bad request, and returns the rig and seq that its reply names.
+fn named_in_refusal(datagram: Str) -> (Text?, Int?) {
+  reply = json.parse(send(datagram))
+  expect reply.at("ok").bool() == false and reply.at("error").text() == "bad_request"
+  reply.deny_unknown_names(["ok", "rig", "seq", "error", "detail"])
+  (reply.root().get("rig").map(rig => rig.text()), reply.root().get("seq").map(seq => seq.int()))
+}
+
+test "a bad request's reply names its rig and seq, and uses up neither" {
+  with_server(() => {
+    takeoff = `{"rig":"a","seq":1,"weight_on":[],"airspeed":160,"lever":"up","run_ms":1000}`
+    expect field(send(takeoff), "state.time_ms") == "1000"
+
+    backward = `{"rig":"a","seq":2,"airspeed":-0.2,"run_ms":20}`
+    expect named_in_refusal(backward) == ("a", 2)
+    expect field(send(backward), "detail").contains("airspeed")
+    expect field(send(`{"rig":"a","seq":2,"airspeed":160,"run_ms":20}`), "state.time_ms") == "1020"
+
+    expect named_in_refusal(`{"flaps":1,"seq":9,"rig":"a"}`) == ("a", 9)
+    expect named_in_refusal(`{"rig":"a","seq":1,"run_ms":60001}`) == ("a", 1)  // It isn't stale.
+
+    for rest in [`"seq":-1}`, `"seq":"4"}`, `"seq":5.0}`, `"lever":"sideways"}`] {
+      expect named_in_refusal(`{"rig":"a",` + rest) == ("a", none)
+    }
+
+    expect named_in_refusal(`{"seq":4}`) == (none, 4)
+    expect named_in_refusal(`{"rig":"","seq":4}`) == (none, 4)
+    expect named_in_refusal(`{"rig":7,"seq":4}`) == (none, 4)
+    expect named_in_refusal("\{\"rig\":\"{"a".repeat(65)}\",\"seq\":4}") == (none, 4)
+
+    expect named_in_refusal(`{"rig":"a","seq":5,"lever":`) == (none, none)
+    expect named_in_refusal(`{"stuck":{"rig":"a","seq":5}}`) == (none, none)
+
+    expect named_in_refusal(`{"rig":"b","seq":7,"run_ms":16.67}`) == ("b", 7)
+    expect field(send(`{"rig":"b","seq":0}`), "state.time_ms") == "0"
+    expect field(send(`{"rig":"a","seq":3}`), "state.time_ms") == "1020"
+  })
+}
+
+test "a rig or seq that appears twice is left out of the reply, and the other stays" {
+  with_server(() => {
+    expect named_in_refusal(`{"rig":"a","seq":1,"rig":"b"}`) == (none, 1)
+    expect named_in_refusal(`{"rig":"a","seq":1,"r\u0069g":"b"}`) == (none, 1)
+    expect named_in_refusal(`{"rig":"a","seq":1,"seq":1}`) == ("a", none)
+    expect named_in_refusal(`{"rig":"a","seq":null,"seq":1}`) == ("a", none)
+    expect named_in_refusal(`{"rig":"a","seq":1,"run_ms":1,"run_ms":2}`) == ("a", 1)
+  })
+}
+
+test "a bad request takes no room, and isn't told that the lab is full" with Shared = lab.new() {
+  for i in 1..10_000 { _ = reply_to("\{\"rig\":\"{i}\"}") }
+  bad = `{"rig":"bad","seq":1,"run_ms":-1}`
+  refusal = reply_to(bad)
+  expect refusal.starts_with(`{"ok":false,"rig":"bad","seq":1,"error":"bad_request","detail":`)
+  expect field(reply_to(`{"rig":"last"}`), "ok") == "true"
+  expect field(reply_to(`{"rig":"bad"}`), "error") == `"full"`
+  expect reply_to(bad) == refusal
+}
+
 test "other protocols and the server's own replies get no answer" {
   with_server(() => {
     expect send([0, 1, 0, 0]) == ""
     expect send(send(`{"rig":"a"}`)) == ""
     expect send(send(`{}`)) == ""
+    expect send(send(`{"rig":"a","seq":1,"flaps":1}`)) == ""
   })
 }
 

@@ -130,6 +130,21 @@ pub fn refused(request: Request, refusal: Refusal) -> Text {
   })
 }
 
-pub fn malformed(reason: json.Error) -> Text {
-  json.encode(Failure { error: "bad_request", detail: reason.public_message() })
+// Reads one of an object's own fields as strictly as `parse` would, whatever the others hold.
+// Returns none if it's missing, invalid or given more than once.
+fn valid_field<T: Json + Owned>(object: json.Node, name: Str) -> T? {
+  [field] = (try object.as_object()).filter(member => member.name == name) else return none
+  field.value.decode_strict<T>() catch _ { none }
+}
+
+// Refuses a datagram that `parse` couldn't read, and says which request it was if that can be told.
+pub fn malformed(datagram: [u8], reason: json.Error) -> Text {
+  var failure = Failure { error: "bad_request", detail: reason.public_message() }
+
+  // A repeated name or deep nesting is still well-formed JSON, and mustn't hide the other fields.
+  options = json.Options { allow_duplicates: true, keep_deeper_raw: true }
+  doc = json.parse_with(datagram, options) catch _ { return json.encode(failure) }
+  failure.rig = valid_field<RigName>(doc.root(), "rig")
+  failure.seq = valid_field<Seq>(doc.root(), "seq")
+  json.encode(failure)
 }

@@ -42,7 +42,7 @@ test "a damaged request is read, or refused in JSON" (request: Request, at: Size
   expect parse(datagram) == request
   datagram[at % datagram.size] = byte
   _ = parse(datagram) catch reason {
-    expect json.parse(malformed(reason)).at("error").text() == "bad_request"
+    expect json.parse(malformed(datagram, reason)).at("error").text() == "bad_request"
   }
 }
 
