@@ -50,3 +50,76 @@ test "a full lab's refusal says which request it answers" {
   reply = refused(Request { rig: "a", seq: 3 }, :full)
   expect reply.starts_with(`{"ok":false,"rig":"a","seq":3,"error":"full","detail":`)
 }
+
+// Returns the rig and seq that a datagram's reply names, whether it's accepted or a bad request.
+fn named_in_reply(datagram: [u8]) -> (Text?, Int?) {
+  request = parse(datagram) catch reason {
+    failure = json.decode_strict<Failure>(malformed(datagram, reason))
+    expect failure.error == "bad_request" and failure.detail == reason.public_message()
+    expect failure.last_seq is none
+    return (failure.rig, failure.seq)
+  }
+
+  (request.rig, request.seq)
+}
+
+// Members that a caller might send, each with its name and the valid rig or seq that it gives.
+table SampleMember       | written: Str                          | key: Str   | rig: Str? | seq: Int? {
+  plain_rig              | `"rig":"a"`                           | "rig"      | "a"       | none
+  escaped_rig            | `"r\u0069g" : "\u0062\""`             | "rig"      | `b"`      | none
+  empty_rig              | `"rig":""`                            | "rig"      | none      | none
+  half_surrogate_rig     | `"rig":"a\ud800"`                     | "rig"      | none      | none
+  listed_rig             | `"rig":["a"]`                         | "rig"      | none      | none
+  plain_seq              | `"seq":0`                             | "seq"      | none      | 0
+  largest_seq            | `"seq":9223372036854775807`           | "seq"      | none      | Int.max_value()
+  overflowing_seq        | `"seq":9223372036854775808`           | "seq"      | none      | none
+  exponent_seq           | `"seq":1e2`                           | "seq"      | none      | none
+  null_seq               | `"seq":null`                          | "seq"      | none      | none
+  good_setting           | `"run_ms":20`                         | "run_ms"   | none      | none
+  huge_setting           | `"airspeed":1e999`                    | "airspeed" | none      | none
+  half_surrogate_setting | `"lever":"\ud800"`                    | "lever"    | none      | none
+  nested                 | `"stuck":{"rig":"c","seq":3,"seq":4}` | "stuck"    | none      | none
+  quoted                 | `"note":"\",\"seq\":5,\"rig\":\"d"`   | "note"     | none      | none
+  capital_rig            | `"Rig":"e"`                           | "Rig"      | none      | none
+}
+
+test "a reply names each valid rig and seq that was sent once, and no other" {
+  members = [each(SampleMember.all), each(SampleMember.all), each(SampleMember.all)]
+  rigs = members.filter(member => member.key == "rig")
+  seqs = members.filter(member => member.key == "seq")
+  (rig, seq) = named_in_reply(`{` + members.map(member => member.written).join(",") + `}`)
+  expect rig == if rigs is [only] { only.rig } else { none }
+  expect seq == if seqs is [only] { only.seq } else { none }
+}
+
+test "a bad request names any rig and seq that an accepted one can have" (request: Request) {
+  spoiled = `{"flaps":1,` + json.encode(request)[1..]
+  expect named_in_reply(spoiled) == (request.rig, request.seq)
+}
+
+test "a name is measured in bytes, after its escapes are read" {
+  (written, name) = each((`\u00e9`, "é"), ("é", "é"), (`\n\t`, "\n\t"))
+  longest = `{"flaps":1,"rig":"` + written.repeat(32)
+  expect named_in_reply(longest + `"}`) == (name.repeat(32), none)
+  expect named_in_reply(longest + `a"}`) == (none, none)
+}
+
+test "a seq of 2^53 or more may be in quotes, in a bad request as in an accepted one" {
+  start = each(`{"rig":"a",`, `{"rig":"a","flaps":1,`)
+  expect named_in_reply(start + `"seq":"9007199254740992"}`) == ("a", 9_007_199_254_740_992)
+  expect named_in_reply(start + `"seq":"9007199254740991"}`) == ("a", none)
+}
+
+test "malformed JSON names nothing, wherever the fault is" {
+  ending = each("", `,}`, `} x`, `}{}`, `,"airspeed":NaN}`, `,"run_ms":01}`, `,"flaps":1,"x":[}`)
+  expect named_in_reply(`{"rig":"a","seq":1` + ending) == (none, none)
+}
+
+test "a value at any depth hides the rig and seq only if it's malformed" {
+  depth = each(0, 99, 100, 4000)
+  start = `{"flaps":` + "[".repeat(depth)
+  end = "]".repeat(depth) + `,"rig":"a","seq":1}`
+  expect named_in_reply(start + `"x"` + end) == ("a", 1)
+  expect named_in_reply(start + `"\x"` + end) == (none, none)
+  expect named_in_reply(concat([start, ['"', 0xff, '"'], end])) == (none, none)
+}

@@ -20,6 +20,16 @@ fn fill_the_lab(socket: net.Socket) {
   expect_reply(socket, `{"rig":"one too many"}`, `"error":"full"`)
 }
 
+// The deepest and the widest objects that fit in a datagram still get their rig and seq back.
+fn send_largest_bad_requests(socket: net.Socket) {
+  deepest = `"flaps":` + "[".repeat(4082) + "]".repeat(4082) + ","
+  widest = `"":0,`.repeat(1634)
+  for fields in [deepest, widest] {
+    request = (`{` + fields + `"rig":"a","seq":1}`).pad_end(8192)
+    expect_reply(socket, request, `"rig":"a","seq":1,"error":"bad_request"`)
+  }
+}
+
 fn main() {
   program = Env.get("PROGRAM") else panic("PROGRAM isn't set")
   port = settings.port("PORT") else panic("PORT isn't set")
@@ -40,6 +50,7 @@ fn main() {
     `{"rig":"a","leaks":{"supply":500000},"gravity_drop":true,"run_ms":60000}`,
     `"lamps":{"nose":"locked_down","left":"locked_down","right":"locked_down"}`,
   )
+  send_largest_bad_requests(socket)
   fill_the_lab(socket)
 
   if exec.stop(server, :term, 10s) is not :exited(0) { panic("the server didn't stop cleanly") }
