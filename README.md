@@ -100,12 +100,14 @@ These hold for any requests and any faults.
 **Requests**
 - A setting that's left out stays as it was, unless the request resets the rig, and one that's given is replaced whole.
 - A request is carried out unless it's a repeat, its `seq` is stale, or it names a new rig when there are 10,000 and none has been idle for an hour. A refusal changes nothing, and its `last_seq` is the rig's last.
+- A `stale` or `full` reply has exactly its request's `rig` and `seq`.
+- A `bad_request` never reaches the rigs, so it makes none, moves none and uses up no `seq`. Which `rig` and `seq` it names is only tested.
 - One datagram changes the rigs once at most.
 - The rig that's reported is the one that's kept for the next request.
 - A numbered request that arrives twice, or late, doesn't move its rig, for as long as the server keeps that rig.
 - A request never moves another rig. It drops one only to make room, and only if that rig has been idle for an hour.
 
-**Where the proofs stop.** They begin with a request that has been read from its JSON, and end with the state that's written into the reply. They rely on Stet's `shared_state` to commit each change once, in turn. The ranges of a request's fields are checked at run time, as it arrives.
+**Where the proofs stop.** They begin with a request that has been read from its JSON, and end with the state that's written into the reply, or the text of a `stale` or `full` refusal. They rely on Stet's `shared_state` to commit each change once, in turn. The ranges of a request's fields are checked at run time, as it arrives.
 
 **Only tested:**
 - what the sequencer commands, and so when a valve is open, the inhibit above 270 knots, and that healthy gear ends up where the lever does
@@ -113,4 +115,5 @@ These hold for any requests and any faults.
 - the gauges, `lever_inhibit`, the other warnings, and that no warning is raised without cause
 - that the rest of a new or reset rig is as described, beyond its weight and its locked legs
 - that the server applies each request to the rigs that it keeps, and not to a copy, and tells idle rigs by its own clock
-- reading and writing JSON, which datagrams get no reply, callers that act at once, and the socket
+- that a `bad_request` names each valid `rig` and `seq` that was sent once, and never one that wasn't sent
+- reading requests, writing the rest of each reply, which datagrams get no reply, callers that act at once, and the socket

@@ -41,6 +41,14 @@ fn reply_to(bytes: [u8]) -> Text {
     any lab.Lab.handle(_, _, _) failed given { told == given }
   }
 
+  // A refusal is written from this datagram, and one that couldn't be read never reaches the lab.
+  claim before protocol.malformed(answered, _) { answered == bytes }
+  claim before protocol.refused(answered, _) {
+    last protocol.parse(bytes) returned parsed and identical(answered, parsed)
+  }
+
+  claim if protocol.malformed called { shared_state.change never called }
+
   claim protocol.accepted returned result
     or protocol.refused returned result
     or protocol.malformed returned result

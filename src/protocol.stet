@@ -113,6 +113,10 @@ pub fn accepted(request: Request, state: Report) -> Text {
 }
 
 pub fn refused(request: Request, refusal: Refusal) -> Text {
+  claim json.try_decode<Failure>(result) is some(reply)
+    and reply.rig == request.rig
+    and reply.seq == request.seq
+
   json.encode(match refusal {
     :full => Failure {
       rig: request.rig,
