@@ -5,11 +5,12 @@
 2. A leg never moves through a door that isn't fully open, and a door never closes on a leg.
 3. A leg shows as locked down only when both of its lock sensors agree.
 4. The parts get no more fluid than the pump and the reserve can give, and fluid is lost only through a leak.
-5. At a low enough airspeed, the gravity drop locks all three legs down, whatever has failed.
+5. At 210 knots or less, the gravity drop locks down in 13.5 seconds every leg that no jam of its own stands in the way of, whatever else has failed.
 6. A numbered request that arrives twice, or late, never moves the rig again, for as long as the server keeps that rig.
 7. A request for one rig never moves another.
 8. A refusal never names a rig or a number that its request didn't send.
 9. A refused request changes nothing: it makes no rig, moves none and uses up no `seq`.
+10. A part never moves against its jam or through it, unless the hydraulics drive it with the jam's `psi`.
 
 ## Other rules
 - Time passes only by `run_ms`. A caller that wants real time sends its frame's length with each frame.
@@ -20,7 +21,12 @@
 - Weight that no sensor reports holds retracting legs and their locks where they are, with no `lever_inhibit`. The doors still move.
 - An inhibited lever isn't forgotten. One that was raised on the ground retracts the gear as soon as the aircraft is flying at 100 knots.
 - A part without pressure stays where it is. Only the gravity drop lets a leg fall.
-- The gravity drop works at any airspeed, and stops the leaks in the bays' lines. The airflow never pushes a leg back, and one that's already fully down still locks. Stowing its handle gives the gear back to the lever.
+- The gravity drop works at any airspeed, and stops the leaks in the bays' lines. The airflow never pushes a leg back, and one that's already fully down still locks, unless its downlock is jammed. Stowing its handle gives the gear back to the lever.
+- A jam stands in a leg's way only if a part still has to leave it or pass it, in a direction that it stops. So one at the very end of a part's stroke doesn't, nor does one on an uplock that's already released, or on the door of a leg that's already locked down.
+- A stiff part stops exactly at its `at` too, however high the pressure is, and can move on from the next millisecond.
+- A jam's `psi` is compared with the pressure that would drive its part: what's left once its bay's leak, and the bays before it in the order nose, left, right, have taken that millisecond's fluid. So the gauge can read a little more than a held part gets.
+- In the millisecond in which a part reaches its jam, it takes a whole millisecond's fluid, as it does at the end of its stroke.
+- A jam's `at` has to be from 0 to 1 before it's rounded. Its `toward` and `psi` are written like the other whole numbers, so `1.0` is a `bad_request`. So is a `null` anywhere inside `jams`, though `"jams": null` counts as left out, as for `stuck`.
 - Mending a leak doesn't bring back the fluid. Only a reset does.
 - A reset keeps the rig's last `seq`, so that a late datagram can't reach the new aircraft. A caller that restarts goes on from `last_seq`, or picks a new name.
 - A rig that was dropped, or lost in a restart, comes back parked with `ok`, its clock at 0 and no last `seq`. So a retry from before then runs again, which is the limit in rule 6.
