@@ -10,16 +10,22 @@ pub type Travel = Int where 0 <= it <= full_travel
 
 pub type Command = open_door | close_door | extend | retract
 
+pub type Part = door | leg | uplock | downlock
+
+// An end of a part's travel. At 1 a door is open, a leg is extended and a lock is engaged.
+pub type End = Int where 0 <= it <= 1
+
 // To extend or retract a leg takes three motions, since it has a lock at each end.
-pub type Motion =
-  | open_door
-  | close_door
-  | release_uplock
-  | lower_leg
-  | engage_downlock
-  | release_downlock
-  | raise_leg
-  | engage_uplock
+pub table Motion   | part: Part | toward: End {
+  open_door        | :door      | 1
+  close_door       | :door      | 0
+  release_uplock   | :uplock    | 0
+  lower_leg        | :leg       | 1
+  engage_downlock  | :downlock  | 1
+  release_downlock | :downlock  | 0
+  raise_leg        | :leg       | 0
+  engage_uplock    | :uplock    | 1
+}
 
 pub type Bay {
   pub readonly door: Travel,
@@ -45,6 +51,15 @@ pub fn Bay.is_door_open(self) -> Bool { @door == full_travel }
 pub fn Bay.is_door_closed(self) -> Bool { @door == 0 }
 pub fn Bay.is_locked_up(self) -> Bool { @uplock == full_travel }
 pub fn Bay.is_locked_down(self) -> Bool { @downlock == full_travel }
+
+pub fn Bay.position(self, part: Part) -> Travel {
+  match part {
+    :door => @door
+    :leg => @leg
+    :uplock => @uplock
+    :downlock => @downlock
+  }
+}
 
 // Whether the leg stayed still, or else its door was fully open throughout.
 pub spec fn clears_door(before: Bay, after: Bay) -> Bool {

@@ -5,6 +5,7 @@ import ./bay { Bay, Command, Motion, clears_door, full_travel, has_retracted }
 import ./flight { Flight }
 import ./gravity { ms_to_fall }
 import ./hydraulics { Actuator, Hydraulics, LeakFlow, spills_through }
+import ./jams { Jams }
 import ./legs { Leg, PerLeg, per_leg }
 import ./sensors { Sensors, Stuck, sense }
 import ./sequencer
@@ -27,6 +28,7 @@ fn Leaks.in_bay(self, leg: Leg) -> LeakFlow {
 pub type Rig {
   pub flight: Flight = Flight {},
   pub stuck: PerLeg<Stuck> = per_leg(_ => Stuck {}),
+  pub jams: Jams = Jams {},
   pub leaks: Leaks = Leaks {},
   pub pump_failed: Bool = false,
   pub readonly bays: PerLeg<Bay> = per_leg(_ => Bay.parked()),
@@ -122,7 +124,7 @@ fn Rig.follow_sequencer(edit self) {
   }
 }
 
-// Opens a bay's valve for one tick. A part that an interlock holds takes no fluid.
+// Opens a bay's valve for one tick. A part that an interlock or a jam holds takes no fluid.
 fn Rig.drive(edit self, leg: Leg, command: Command) {
   claim is_paid_for(old self, self, 0)
   claim spills_through(old @hydraulics, @hydraulics, @leaks.in_bay(leg))
@@ -131,7 +133,9 @@ fn Rig.drive(edit self, leg: Leg, command: Command) {
   has_weight = @flight.has_weight_on_wheels()
   edit bay = @bays.at(leg)
   if bay.next_motion(command) is some(motion) and bay.allows(motion, has_weight) {
-    bay.move(motion, @hydraulics.drive(actuator_for(motion, leg)), has_weight)
+    free_travel = @jams.in_bay(leg).free_travel(bay, motion)
+    if free_travel == 0 { return }
+    bay.move(motion, min(@hydraulics.drive(actuator_for(motion, leg)), free_travel), has_weight)
   }
 }
 

@@ -1,6 +1,8 @@
+import ./bay { Part }
 import ./flight { Lever }
 import ./flights { airborne, cruising, retracting }
 import ./hydraulics { Psi }
+import ./jams { BayJams, Jam }
 
 fn Rig.is_stowed(self) -> Bool {
   @bays.all(bay => bay.is_locked_up() and bay.is_door_closed())
@@ -350,4 +352,98 @@ test "healthy gear ends up where the lever does" (pauses: [Tenths; 3], last: Lev
   rig.flight.lever = last
   rig.run(20_000)
   expect if last == :up { rig.is_stowed() } else { rig.is_ready_to_land() }
+}
+
+// The gear is at one end of its travel, and the lever has just been moved to the other.
+fn about_to_go(lever: Lever) -> Rig {
+  var rig = if lever == :up { airborne() } else { cruising() }
+  rig.flight.lever = lever
+  rig
+}
+
+fn jam_on(leg: Leg, part: Part, jam: Jam) -> Jams {
+  in_bay = match part {
+    :door => BayJams { door: jam }
+    :leg => BayJams { leg: jam }
+    :uplock => BayJams { uplock: jam }
+    :downlock => BayJams { downlock: jam }
+  }
+
+  match leg {
+    :nose => Jams { nose: in_bay }
+    :left => Jams { left: in_bay }
+    :right => Jams { right: in_bay }
+  }
+}
+
+fn Bay.positions(self) -> [Int; 4] { [@door, @leg, @uplock, @downlock] }
+
+test "a jam stops its own part exactly where it catches, and no later step is taken" {
+  at = 333_333
+  (lever, part, positions) = each(
+    (Lever.down, Part.door, [at, 0, full_travel, 0]),
+    (Lever.down, Part.uplock, [full_travel, 0, at, 0]),
+    (Lever.down, Part.leg, [full_travel, at, 0, 0]),
+    (Lever.down, Part.downlock, [full_travel, full_travel, 0, at]),
+    (Lever.up, Part.door, [at, full_travel, 0, full_travel]),
+    (Lever.up, Part.downlock, [full_travel, full_travel, 0, at]),
+    (Lever.up, Part.leg, [full_travel, at, 0, 0]),
+    (Lever.up, Part.uplock, [full_travel, 0, at, 0]),
+  )
+  jammed = each(Leg.all)
+  var rig = about_to_go(lever)
+  rig.jams = jam_on(jammed, part, Jam { at })
+  rig.run(20_000)
+  expect rig.bays.at(jammed).positions() == positions
+
+  arrived = if lever == :up { cruising().bays.nose } else { Bay.parked() }
+  expect Leg.all.all(leg => leg == jammed or rig.bays.at(leg) == arrived)
+}
+
+test "a jam with no position holds its part wherever it is, until it's cleared" {
+  var rig = retracting()
+  rig.jams.left.leg = Jam {}
+  rig.flight.lever = each(Lever.all)
+  rig.run(20_000)
+  expect rig.bays.left == retracting().bays.left
+
+  rig.jams = Jams {}
+  rig.run(20_000)
+  expect if rig.flight.lever == :up { rig.is_stowed() } else { rig.is_ready_to_land() }
+}
+
+test "a door that jams only as it closes lets its leg through" {
+  var rig = about_to_go(:down)
+  rig.jams.right.door = Jam { at: 250_000, toward: 0 }
+  rig.run(20_000)
+  expect rig.bays.right.positions() == [250_000, full_travel, 0, full_travel]
+}
+
+test "a jam that's behind a part doesn't slow it" {
+  var healthy = retracting(), jammed = retracting()
+  jammed.jams.left.leg = Jam { at: jammed.bays.left.leg + 1 }
+  healthy.run(5000)
+  jammed.run(5000)
+  expect jammed.bays == healthy.bays and jammed.hydraulics == healthy.hydraulics
+}
+
+test "a held part takes no fluid, but its bay's leak runs" {
+  var rig = about_to_go(:down)
+  held = BayJams { door: Jam {} }
+  rig.jams = Jams { nose: held, left: held, right: held }
+  rig.pump_failed = true
+  rig.run(1000)
+  expect rig.hydraulics == Hydraulics.charged()
+
+  rig.pump_failed = false
+  rig.leaks.left = 50
+  rig.run(1000)
+  expect rig.hydraulics.spilled == 50_000
+}
+
+test "a held leg leaves more fluid for the others" {
+  var rig = about_to_go(:up)
+  rig.jams.right.leg = Jam {}
+  rig.run(6000)
+  expect rig.bays.left.leg < retracting().bays.left.leg
 }

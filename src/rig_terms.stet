@@ -103,6 +103,7 @@ spec fn is_safe_step(flight: Flight, before: PerLeg<Bay>, after: PerLeg<Bay>) ->
 pub spec fn Rig.has_settings_of(self, other: Rig) -> Bool {
   identical(@flight, other.flight)
     and @stuck == other.stuck
+    and @jams == other.jams
     and @leaks == other.leaks
     and @pump_failed == other.pump_failed
 }

@@ -1,0 +1,43 @@
+// Mechanical faults that catch a door, a leg or a lock. A jam only ever takes movement away, so the
+// interlocks hold as they do without it.
+import ./bay { Bay, End, Motion, Part, Travel, full_travel }
+import ./legs { Leg }
+
+// Without `at` a part is held wherever it is, and without `toward` it's held both ways.
+pub data Jam { at: Travel? = none, toward: End? = none }
+
+pub data BayJams { door: Jam? = none, leg: Jam? = none, uplock: Jam? = none, downlock: Jam? = none }
+
+pub data Jams {
+  nose: BayJams = BayJams {},
+  left: BayJams = BayJams {},
+  right: BayJams = BayJams {},
+}
+
+pub fn Jams.in_bay(self, leg: Leg) -> BayJams {
+  match leg {
+    :nose => @nose
+    :left => @left
+    :right => @right
+  }
+}
+
+pub fn BayJams.on(self, part: Part) -> Jam? {
+  match part {
+    :door => @door
+    :leg => @leg
+    :uplock => @uplock
+    :downlock => @downlock
+  }
+}
+
+// How far a motion can go before a jam stops it, which is 0 if its part is held.
+pub fn BayJams.free_travel(self, bay: Bay, motion: Motion) -> Travel {
+  jam = @on(motion.part) else return full_travel
+  if jam.toward is some(end) and end != motion.toward { return full_travel }
+
+  position = bay.position(motion.part)
+  at = jam.at else position
+  ahead = if motion.toward == 1 { at - position } else { position - at }
+  if ahead < 0 { full_travel } else { ahead }
+}
