@@ -1,8 +1,9 @@
 // The gravity drop. A cable frees the doors and then the uplocks, the legs fall by their own
 // weight, and springs set the downlocks. It needs no fluid and no sensor, and nothing closes the
-// doors.
+// doors. It never overcomes a jam.
 import ./bay { Bay, Motion, Travel, full_travel }
 import ./flight { Flight }
+import ./jams { BayJams, stands_between }
 import ./legs { Leg }
 
 // The airflow helps the nose leg down, but above this speed it holds a main leg short of its lock.
@@ -21,7 +22,7 @@ table speed(motion: Motion) -> Travel {
   :close_door or :release_downlock or :raise_leg or :engage_uplock => 0
 }
 
-// How long a bay takes to finish falling, if the airflow doesn't hold it.
+// How long a bay takes to finish falling, if neither the airflow nor a jam holds it.
 pub spec fn ms_to_fall(bay: Bay) -> Int {
   claim 0 <= result <= 13_500
   claim if result == 0 { bay.leg == full_travel and bay.downlock == full_travel }
@@ -32,14 +33,27 @@ pub spec fn ms_to_fall(bay: Bay) -> Int {
     + (full_travel - bay.downlock).ceil_div(lock_speed)
 }
 
+// Whether no jam stands between any of a bay's parts and the end of its fall.
+pub spec fn is_way_clear(bay: Bay, jams: BayJams) -> Bool {
+  not stands_between(jams.door, bay.door, full_travel)
+    and not stands_between(jams.uplock, bay.uplock, 0)
+    and not stands_between(jams.leg, bay.leg, full_travel)
+    and not stands_between(jams.downlock, bay.downlock, full_travel)
+}
+
+// Whether a bay whose way was clear is `ms` nearer to the end of its fall, or has reached it.
+pub spec fn has_fallen_for(before: Bay, after: Bay, jams: BayJams, ms: Int) -> Bool {
+  not is_way_clear(before, jams)
+    or (is_way_clear(after, jams) and ms_to_fall(after) == max(ms_to_fall(before) - ms, 0))
+}
+
 // Lets a bay fall for one millisecond.
-pub fn fall(edit bay: Bay, leg: Leg, flight: Flight) {
-  claim if flight.airspeed <= max_locking_airspeed {
-    ms_to_fall(bay) == max(ms_to_fall(old bay) - 1, 0)
-  }
+pub fn fall(edit bay: Bay, leg: Leg, flight: Flight, jams: BayJams) {
+  claim if flight.airspeed <= max_locking_airspeed { has_fallen_for(old bay, bay, jams, 1) }
 
   motion = bay.next_motion(if bay.is_door_open() { :extend } else { :open_door }) else return
   fights_airflow = leg != :nose and flight.airspeed > max_locking_airspeed
   if motion == :lower_leg and fights_airflow and bay.leg >= held_by_airflow_at { return }
-  bay.move(motion, speed(motion), flight.has_weight_on_wheels())
+  distance = min(speed(motion), jams.free_travel(bay, motion))
+  bay.move(motion, distance, flight.has_weight_on_wheels())
 }

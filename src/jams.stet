@@ -31,6 +31,14 @@ pub fn BayJams.on(self, part: Part) -> Jam? {
   }
 }
 
+// Whether a part would have to move against this jam or through it, to get from one place to
+// another.
+pub spec fn stands_between(fault: Jam?, from: Int, to: Int) -> Bool {
+  jam = fault else return false
+  at = jam.at else from
+  (from <= at < to and jam.toward != 0) or (to < at <= from and jam.toward != 1)
+}
+
 // How far a motion can go before a jam stops it, which is 0 if its part is held.
 pub fn BayJams.free_travel(self, bay: Bay, motion: Motion) -> Travel {
   jam = @on(motion.part) else return full_travel

@@ -69,7 +69,8 @@ pub spec fn Request.leads(self, before: Rig, after: Rig) -> Bool {
     and start.runs_safely_to(after, @run_ms)
     and is_paid_for(start, after, @run_ms)
     and is_loss_explained(start, after, @run_ms)
-    and (not falls_freely(start.flight) or have_fallen_for(start.bays, after.bays, @run_ms))
+    and (not falls_freely(start.flight)
+      or have_fallen_for(start.bays, after.bays, start.jams, @run_ms))
 }
 
 // Changes the rig's settings, and then lets time pass.

@@ -3,7 +3,7 @@ part rig_terms, proofs/rig
 
 import ./bay { Bay, Command, Motion, clears_door, full_travel, has_retracted }
 import ./flight { Flight }
-import ./gravity { ms_to_fall }
+import ./gravity { has_fallen_for, is_way_clear }
 import ./hydraulics { Actuator, Hydraulics, LeakFlow, spills_through }
 import ./jams { Jams }
 import ./legs { Leg, PerLeg, per_leg }
@@ -62,18 +62,24 @@ pub fn Rig.run(edit self, ms: RunMs) {
   // Fluid is lost only through a leak, no faster than its rating, and never comes back.
   claim is_loss_explained(old self, self, ms)
 
-  // The gravity drop locks every leg down in 13.5 seconds, whatever has failed.
+  // In 13.5 seconds, the gravity drop locks down every leg that no jam of its own stands in the way
+  // of, whatever else has failed. Nothing is in the way of a leg that's already locked down.
   claim if falls_freely(old @flight) and ms >= 13_500 {
-    every leg: Leg { @bays.at(leg).downlock == full_travel }
+    every leg: Leg {
+      before = old @bays.at(leg)
+      if is_way_clear(before, @jams.in_bay(leg)) or before.downlock == full_travel {
+        @bays.at(leg).downlock == full_travel
+      }
+    }
   }
 
   // That time can be spread over any number of runs.
-  claim if falls_freely(old @flight) { have_fallen_for(old @bays, @bays, ms) }
+  claim if falls_freely(old @flight) { have_fallen_for(old @bays, @bays, @jams, ms) }
 
   for elapsed in 0..ms {
     // Each rule holds of the ticks so far.
     invariant identical(self, (old self).after(elapsed))
-    invariant if falls_freely(@flight) { have_fallen_for(old @bays, @bays, elapsed) }
+    invariant if falls_freely(@flight) { have_fallen_for(old @bays, @bays, @jams, elapsed) }
     invariant if must_stay_down(@flight) { none_retracted(old @bays, @bays) }
     invariant is_paid_for(old self, self, elapsed)
     invariant is_loss_explained(old self, self, elapsed)
@@ -92,14 +98,16 @@ fn Rig.tick(edit self) {
   claim every leg: Leg { clears_door(old @bays.at(leg), @bays.at(leg)) }
 
   claim is_paid_for(old self, self, 1)
-  claim if falls_freely(@flight) { have_fallen_for(old @bays, @bays, 1) }
+  claim if falls_freely(@flight) { have_fallen_for(old @bays, @bays, @jams, 1) }
 
   // A leak spills only while its own line is under pressure, and then it always does.
   claim spills_through(old @hydraulics, @hydraulics, @leaks.supply + (old self).running_bay_leaks())
 
   // The gravity handle shuts every bay's valve, so it overrides the lever.
   if @flight.gravity_drop {
-    for leg in Leg.all { gravity.fall(edit @bays.at(leg), leg, @flight) }
+    for leg in Leg.all {
+      gravity.fall(edit @bays.at(leg), leg, @flight, @jams.in_bay(leg))
+    }
   } else {
     @follow_sequencer()
   }

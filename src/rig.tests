@@ -447,3 +447,61 @@ test "a held leg leaves more fluid for the others" {
   rig.run(6000)
   expect rig.bays.left.leg < retracting().bays.left.leg
 }
+
+test "the gravity drop takes a leg as far as its own jam allows, and the others all the way" {
+  at = 333_333
+  (part, positions) = each(
+    (Part.door, [at, 0, full_travel, 0]),
+    (Part.uplock, [full_travel, 0, at, 0]),
+    (Part.leg, [full_travel, at, 0, 0]),
+    (Part.downlock, [full_travel, full_travel, 0, at]),
+  )
+  jammed = each(Leg.all)
+  var rig = cruising()
+  rig.jams = jam_on(jammed, part, Jam { at })
+  rig.flight.gravity_drop = true
+  rig.run(13_500)
+  expect rig.bays.at(jammed).positions() == positions
+  expect Leg.all.all(leg => leg == jammed or rig.bays.at(leg).is_locked_down())
+}
+
+test "jams that aren't in a falling leg's way cost it no time" {
+  var rig = cruising()
+  at_the_end = Jam { at: full_travel }
+  going_up = Jam { toward: 0 }
+  rig.jams.nose = BayJams {
+    door: at_the_end,
+    leg: at_the_end,
+    uplock: Jam { at: 0 },
+    downlock: at_the_end,
+  }
+
+  rig.jams.left = BayJams {
+    door: going_up,
+    leg: going_up,
+    uplock: Jam { toward: 1 },
+    downlock: going_up,
+  }
+
+  rig.flight.gravity_drop = true
+  rig.run(13_500)
+  expect rig.bays.all(bay => bay.is_locked_down())
+}
+
+test "a leg falls past jams on a door that's open and an uplock that's released" {
+  var rig = retracting()
+  rig.jams.left = BayJams { door: Jam {}, uplock: Jam {} }
+  rig.flight.gravity_drop = true
+  rig.run(13_500)
+  expect rig.bays.left.is_locked_down()
+}
+
+test "above 210 knots, a dropped leg stops at its jam or in the airflow, whichever comes first" {
+  at = each(850_050, 950_000)
+  var rig = cruising()
+  rig.jams.left.leg = Jam { at }
+  rig.flight.airspeed = 211.0
+  rig.flight.gravity_drop = true
+  rig.run(20_000)
+  expect rig.bays.left.leg == min(at, 900_000)
+}

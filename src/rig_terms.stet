@@ -14,10 +14,9 @@ pub spec fn falls_freely(flight: Flight) -> Bool {
   flight.gravity_drop and flight.airspeed <= 210.0
 }
 
-// Whether each leg is `ms` nearer to the end of its fall, or has reached it.
-pub spec fn have_fallen_for(before: PerLeg<Bay>, after: PerLeg<Bay>, ms: Int) -> Bool {
+pub spec fn have_fallen_for(before: PerLeg<Bay>, after: PerLeg<Bay>, jams: Jams, ms: Int) -> Bool {
   every leg: Leg {
-    ms_to_fall(after.at(leg)) == max(ms_to_fall(before.at(leg)) - ms, 0)
+    has_fallen_for(before.at(leg), after.at(leg), jams.in_bay(leg), ms)
   }
 }
 
