@@ -1,6 +1,6 @@
 // The gravity drop. A cable frees the doors and then the uplocks, the legs fall by their own
 // weight, and springs set the downlocks. It needs no fluid and no sensor, and nothing closes the
-// doors. It never overcomes a jam.
+// doors. No pressure is behind it, so it never overcomes a jam, even a stiff one.
 import ./bay { Bay, Motion, Travel, full_travel }
 import ./flight { Flight }
 import ./jams { BayJams, stands_between }
@@ -54,6 +54,6 @@ pub fn fall(edit bay: Bay, leg: Leg, flight: Flight, jams: BayJams) {
   motion = bay.next_motion(if bay.is_door_open() { :extend } else { :open_door }) else return
   fights_airflow = leg != :nose and flight.airspeed > max_locking_airspeed
   if motion == :lower_leg and fights_airflow and bay.leg >= held_by_airflow_at { return }
-  distance = min(speed(motion), jams.free_travel(bay, motion))
+  distance = min(speed(motion), jams.free_travel(bay, motion, psi: 0))
   bay.move(motion, distance, flight.has_weight_on_wheels())
 }

@@ -1,10 +1,15 @@
 // Mechanical faults that catch a door, a leg or a lock. A jam only ever takes movement away, so the
 // interlocks hold as they do without it.
 import ./bay { Bay, End, Motion, Part, Travel, full_travel }
+import ./hydraulics { Psi }
 import ./legs { Leg }
 
-// Without `at` a part is held wherever it is, and without `toward` it's held both ways.
-pub data Jam { at: Travel? = none, toward: End? = none }
+// The pressure that moves a stiff part.
+pub type StiffPsi = Psi where it >= 1
+
+// Without `at` a part is held wherever it is, without `toward` it's held both ways, and without
+// `psi` no pressure is enough.
+pub data Jam { at: Travel? = none, toward: End? = none, psi: StiffPsi? = none }
 
 pub data BayJams { door: Jam? = none, leg: Jam? = none, uplock: Jam? = none, downlock: Jam? = none }
 
@@ -39,13 +44,15 @@ pub spec fn stands_between(fault: Jam?, from: Int, to: Int) -> Bool {
   (from <= at < to and jam.toward != 0) or (to < at <= from and jam.toward != 1)
 }
 
-// How far a motion can go before a jam stops it, which is 0 if its part is held.
-pub fn BayJams.free_travel(self, bay: Bay, motion: Motion) -> Travel {
+// How far a motion that's driven with this pressure can go before a jam stops it, which is 0 if its
+// part is held. Even a stiff part stops when it gets to its jam, and only then is forced on.
+pub fn BayJams.free_travel(self, bay: Bay, motion: Motion, psi: Psi) -> Travel {
   jam = @on(motion.part) else return full_travel
   if jam.toward is some(end) and end != motion.toward { return full_travel }
 
   position = bay.position(motion.part)
   at = jam.at else position
   ahead = if motion.toward == 1 { at - position } else { position - at }
-  if ahead < 0 { full_travel } else { ahead }
+  is_forced = ahead == 0 and jam.psi is some(needed) and psi >= needed
+  if ahead < 0 or is_forced { full_travel } else { ahead }
 }

@@ -141,7 +141,7 @@ fn Rig.drive(edit self, leg: Leg, command: Command) {
   has_weight = @flight.has_weight_on_wheels()
   edit bay = @bays.at(leg)
   if bay.next_motion(command) is some(motion) and bay.allows(motion, has_weight) {
-    free_travel = @jams.in_bay(leg).free_travel(bay, motion)
+    free_travel = @jams.in_bay(leg).free_travel(bay, motion, @hydraulics.psi())
     if free_travel == 0 { return }
     bay.move(motion, min(@hydraulics.drive(actuator_for(motion, leg)), free_travel), has_weight)
   }

@@ -505,3 +505,67 @@ test "above 210 knots, a dropped leg stops at its jam or in the airflow, whichev
   rig.run(20_000)
   expect rig.bays.left.leg == min(at, 900_000)
 }
+
+test "a stiff part moves at its usual speed with its psi, and not at all with less" {
+  var usual = retracting_at(1500), stiff = copy usual
+  needed = usual.hydraulics.psi() + each(0, 1)
+  stiff.jams.nose.leg = Jam { psi: needed }
+  is_enough = needed == usual.hydraulics.psi()
+  held_at = usual.bays.nose
+  usual.run(1)
+  stiff.run(1)
+  expect usual.bays.nose != held_at
+  expect stiff.bays.nose == if is_enough { usual.bays.nose } else { held_at }
+}
+
+test "a stiff part stops at its jam, and is forced on in the next millisecond" {
+  var rig = about_to_go(:down)
+  rig.jams.nose.door = Jam { at: 7, psi: 1 }
+  rig.run(1)
+  expect rig.bays.nose.door == 7
+  rig.run(1)
+  expect rig.bays.nose.door > 7
+}
+
+test "a stiff part with no position is held again whenever the pressure sags" {
+  var rig = about_to_go(:down)
+  rig.jams.left.door = Jam { psi: 2500 }
+  rig.stuck.nose.door_open = true  // An interlock holds these two legs, so they take no fluid.
+  rig.stuck.right.door_open = true
+  rig.pump_failed = true
+  rig.run(20_000)
+  expect 0 < rig.bays.left.door < full_travel
+  expect rig.hydraulics.psi() == 2499
+}
+
+test "a stiff part gets the pressure that's left after its leak and the bays before it" {
+  (leg, leak, moves) = each((Leg.nose, 0, true), (Leg.nose, 1, false), (Leg.left, 0, false))
+  var rig = about_to_go(:down)
+  rig.jams = jam_on(leg, :door, Jam { psi: 3000 })
+  rig.leaks = leak_in(leg, leak)
+  rig.run(1)
+  expect (rig.bays.at(leg).door > 0) == moves
+}
+
+test "the interlocks still hold a stiff part" {
+  var rig = about_to_go(:up)
+  rig.jams.left = BayJams { downlock: Jam { psi: 1 }, leg: Jam { psi: 1 } }
+  if each(true, false) {
+    rig.flight.weight_on.nose = true
+    rig.stuck.nose.weight = false
+  } else {
+    rig.stuck.left.door_open = true
+  }
+
+  rig.run(20_000)
+  expect rig.bays.left.is_locked_down()
+}
+
+test "the gravity drop doesn't force even the least stiff part" {
+  var rig = cruising()
+  rig.jams.left.uplock = Jam { psi: 1 }
+  rig.flight.lever = :down
+  rig.flight.gravity_drop = true
+  rig.run(20_000)
+  expect rig.bays.left.is_locked_up() and rig.hydraulics.psi() == 3000
+}
