@@ -56,3 +56,8 @@ pub fn BayJams.free_travel(self, bay: Bay, motion: Motion, psi: Psi) -> Travel {
   is_forced = ahead == 0 and jam.psi is some(needed) and psi >= needed
   if ahead < 0 or is_forced { full_travel } else { ahead }
 }
+
+// Whether a part is at its jam, whether or not anything pushes it.
+pub fn BayJams.has_caught(self, bay: Bay, part: Part) -> Bool {
+  @on(part) is some(jam) and (jam.at is none or jam.at == bay.position(part))
+}

@@ -1,6 +1,6 @@
 // What a caller is told about a rig, in the protocol's units.
 import json { Json }
-import ./bay { Bay, Travel, full_travel }
+import ./bay { Bay, Part, Travel, full_travel }
 import ./cockpit { Panel }
 import ./hydraulics { Psi, Volume }
 import ./legs { Leg, PerLeg, per_leg }
@@ -18,6 +18,7 @@ pub data Report is Json {
   sensors: PerLeg<Sensors>,
   hydraulics: Gauges,
   truth: PerLeg<Positions>,
+  jammed: PerLeg<List<Part>?>?,
 }
 
 spec fn Positions.are_those_of(self, bay: Bay) -> Bool {
@@ -74,7 +75,19 @@ pub fn of(rig: Rig) -> Report {
       reservoir_ml: milliliters(rig.hydraulics.reservoir),
     },
     truth: per_leg(leg => positions(rig.bays.at(leg))),
+    jammed: jammed(rig),
   }
+}
+
+// A leg with no part at its jam is left out, and so is the whole if that's true of all three.
+fn jammed(rig: Rig) -> PerLeg<List<Part>?>? {
+  by_leg = per_leg(leg => jammed_parts(rig, leg))
+  if by_leg.all(parts => parts is none) { none } else { by_leg }
+}
+
+fn jammed_parts(rig: Rig, leg: Leg) -> List<Part>? {
+  parts = Part.all.filter(part => rig.jams.in_bay(leg).has_caught(rig.bays.at(leg), part))
+  if parts.is_empty() { none } else { parts }
 }
 
 fn positions(bay: Bay) -> Positions {

@@ -1,4 +1,5 @@
 import ./flights { airborne }
+import ./jams { BayJams, Jam }
 
 // The right leg never left its lock, the airflow holds the left, and the nose leg is half locked.
 fn with_legs_apart() -> Rig {
@@ -27,4 +28,19 @@ test "half of the reserve gives half of the pressure" {
   rig.leaks.supply = 250_000
   rig.run(1)
   expect of(rig).hydraulics == Gauges { psi: 1500, reserve_ml: 250.0, reservoir_ml: 7500.0 }
+}
+
+test "the parts that are at their jams are listed in order, whichever way those work" {
+  var rig = with_legs_apart()
+  rig.jams.nose.downlock = Jam { at: 500_000, toward: 0, psi: 1 }
+  rig.jams.right = BayJams { door: Jam {}, leg: Jam {}, uplock: Jam { at: 0 }, downlock: Jam {} }
+  expect json.encode(of(rig))
+    .ends_with(`"jammed":{"nose":["downlock"],"right":["door","leg","uplock","downlock"]}}`)
+}
+
+test "a part that's a millionth from its jam isn't jammed" {
+  var rig = with_legs_apart()
+  rig.jams.left.leg = Jam { at: each(899_999, 900_001) }
+  expect of(rig) == of(with_legs_apart())
+  expect not json.encode(of(rig)).contains("jammed")
 }
