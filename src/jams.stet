@@ -1,5 +1,6 @@
 // Mechanical faults that catch a door, a leg or a lock. A jam only ever takes movement away, so the
 // interlocks hold as they do without it.
+import json { Json }
 import ./bay { Bay, End, Motion, Part, Travel, full_travel }
 import ./hydraulics { Psi }
 import ./legs { Leg }
@@ -11,7 +12,28 @@ pub type StiffPsi = Psi where it >= 1
 // `psi` no pressure is enough.
 pub data Jam { at: Travel? = none, toward: End? = none, psi: StiffPsi? = none }
 
+// A request gives `at` from 0 to 1, and it's taken to the nearest millionth.
+type Fraction = F64 where 0.0 <= it <= 1.0
+data WrittenJam { at: Fraction? = none, toward: End? = none, psi: StiffPsi? = none }
+WrittenJam is Json { null_is_none = false }
+
+pub Jam is StandIn {
+  fn stand_in(self) -> WrittenJam {
+    WrittenJam { at: @at.map(at => F64(at) / F64(full_travel)), toward: @toward, psi: @psi }
+  }
+
+  fn from_stand_in(take written: WrittenJam) -> Jam? {
+    var jam = Jam { toward: written.toward, psi: written.psi }
+    if written.at is some(at) {
+      jam.at = try (at * F64(full_travel)).round().to_int(0, full_travel)
+    }
+
+    jam
+  }
+}
+
 pub data BayJams { door: Jam? = none, leg: Jam? = none, uplock: Jam? = none, downlock: Jam? = none }
+pub BayJams is Json { null_is_none = false }
 
 pub data Jams {
   nose: BayJams = BayJams {},

@@ -1,6 +1,7 @@
 // What goes over the wire: one JSON object in each datagram, and one reply to each request.
 import json { Json }
 import ./flight { Flight, Knots, Lever }
+import ./jams { Jams }
 import ./legs { Leg, PerLeg, per_leg }
 import ./report { Report }
 import ./rig {
@@ -21,6 +22,7 @@ pub data Request is Json {
   airspeed: Knots? = none,
   weight_on: List<Leg>? = none,
   stuck: PerLeg<Stuck?>? = none,
+  jams: Jams? = none,
   leaks: Leaks? = none,
   pump_failed: Bool? = none,
   run_ms: RunMs = 0,
@@ -48,6 +50,7 @@ pub spec fn Request.set_up(self, before: Rig) -> Rig {
     }
   }
 
+  rig.jams = @jams else rig.jams
   rig.leaks = @leaks else rig.leaks
   rig.pump_failed = @pump_failed else rig.pump_failed
   rig
@@ -84,6 +87,7 @@ pub fn Request.apply_to(self, edit rig: Rig) {
   if @airspeed is some(airspeed) { rig.flight.airspeed = airspeed }
   if @weight_on is some(loaded) { rig.flight.weight_on = per_leg(leg => loaded.has(leg)) }
   if @stuck is some(stuck) { rig.stuck = per_leg(leg => stuck.at(leg) else Stuck {}) }
+  if @jams is some(jams) { rig.jams = jams }
   if @leaks is some(leaks) { rig.leaks = leaks }
   if @pump_failed is some(has_failed) { rig.pump_failed = has_failed }
   rig.run(@run_ms)

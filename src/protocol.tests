@@ -1,5 +1,6 @@
 import ./bay { Bay }
 import ./flights { retracting }
+import ./jams { BayJams, Jam }
 
 // A generated flight, made of any requests that a caller could send.
 fn after(requests: [Request]) -> Rig {
@@ -14,11 +15,13 @@ test "a request with no settings leaves every one as it was" {
     .apply_to(edit rig)
   parse(`{"rig":"a","stuck":{"nose":{"uplock":true}},"leaks":{"right":5},"pump_failed":true}`)
     .apply_to(edit rig)
+  parse(`{"rig":"a","jams":{"left":{"uplock":{"at":0.25,"toward":1,"psi":9}}}}`).apply_to(edit rig)
   parse(`{"rig":"a","run_ms":10}`).apply_to(edit rig)
 
   weight_on = PerLeg { nose: false, left: true, right: false }
   expect rig.flight == Flight { lever: :up, gravity_drop: true, airspeed: 90.0, weight_on }
   expect rig.stuck == PerLeg { nose: Stuck { uplock: true }, left: Stuck {}, right: Stuck {} }
+  expect rig.jams == Jams { left: BayJams { uplock: Jam { at: 250_000, toward: 1, psi: 9 } } }
   expect rig.leaks == Leaks { right: 5 } and rig.pump_failed
 }
 
@@ -31,7 +34,7 @@ test "the length of a caller's frames makes no difference" (requests: [Request; 
 
 test "once its faults are mended, a rig with fluid left can land" (requests: [Request; 4]) {
   var rig = after(requests)
-  parse(`{"rig":"a","stuck":{},"leaks":{},"pump_failed":false,"gravity_drop":false}`)
+  parse(`{"rig":"a","stuck":{},"jams":{},"leaks":{},"pump_failed":false,"gravity_drop":false}`)
     .apply_to(edit rig)
   parse(`{"rig":"a","lever":"down","airspeed":150,"run_ms":30000}`).apply_to(edit rig)
   if rig.hydraulics.reservoir > 0 { expect rig.bays == per_leg(_ => Bay.parked()) }
@@ -122,4 +125,62 @@ test "a value at any depth hides the rig and seq only if it's malformed" {
   expect named_in_reply(start + `"x"` + end) == ("a", 1)
   expect named_in_reply(start + `"\x"` + end) == (none, none)
   expect named_in_reply(concat([start, ['"', 0xff, '"'], end])) == (none, none)
+}
+
+fn with_jams(jams: Str) -> Text { `{"rig":"a","jams":` + jams + `}` }
+
+test "a jam's position is taken to the nearest millionth" {
+  (written, at) = each(
+    ("0", 0),
+    ("-0.0", 0),
+    ("1e-300", 0),
+    ("0.00000049", 0),
+    ("0.00000051", 1),
+    ("0.000249", 249),  // As a float, this is a little under 249 millionths.
+    ("0.1234564", 123_456),
+    ("0.1234566", 123_457),
+    ("0.9999996", 1_000_000),
+    ("1", 1_000_000),
+  )
+  request = parse(with_jams(`{"nose":{"door":{"at":` + written + `}}}`))
+  expect request.jams == Jams { nose: BayJams { door: Jam { at } } }
+}
+
+test "any other name or value in jams is refused, with its path" {
+  (jams, path) = each(
+    (`[]`, "jams"),
+    (`{"tail":{}}`, "jams.tail"),
+    (`{"left":null}`, "jams.left"),
+    (`{"left":{"leg":null}}`, "jams.left.leg"),
+    (`{"left":{"leg":true}}`, "jams.left.leg"),
+    (`{"left":{"leg":{},"leg":{}}}`, "jams.left"),
+    (`{"left":{"leg":{"until":1}}}`, "jams.left.leg.until"),
+    (`{"left":{"leg":{"at":null}}}`, "jams.left.leg.at"),
+    (`{"left":{"leg":{"at":-0.0000001}}}`, "jams.left.leg.at"),
+    (`{"left":{"leg":{"at":1.0000001}}}`, "jams.left.leg.at"),
+    (`{"left":{"leg":{"at":"NaN"}}}`, "jams.left.leg.at"),
+    (`{"left":{"leg":{"at":"0.5"}}}`, "jams.left.leg.at"),
+    (`{"left":{"leg":{"toward":-1}}}`, "jams.left.leg.toward"),
+    (`{"left":{"leg":{"toward":2}}}`, "jams.left.leg.toward"),
+    (`{"left":{"leg":{"toward":1.0}}}`, "jams.left.leg.toward"),
+    (`{"left":{"leg":{"psi":2800.5}}}`, "jams.left.leg.psi"),
+  )
+  expect parse(with_jams(jams)) fails json.Error { .. }
+  _ = parse(with_jams(jams)) catch reason { expect reason.public_message().contains(path) }
+}
+
+test "jams are replaced whole without moving anything, and a reset clears them" {
+  (change, jams) = each(
+    (with_jams(`{"nose":{"door":{}}}`), Jams { nose: BayJams { door: Jam {} } }),
+    (with_jams(`{"left":{"leg":{"psi":1}}}`), Jams { left: BayJams { leg: Jam { psi: 1 } } }),
+    (with_jams(`null`), Jams { left: BayJams { leg: Jam { toward: 0 } } }),
+    (with_jams(`{}`), Jams {}),
+  )
+  var rig = retracting()
+  parse(with_jams(`{"left":{"leg":{"toward":0}}}`)).apply_to(edit rig)
+  parse(change).apply_to(edit rig)
+  expect rig.jams == jams and rig.bays == retracting().bays
+
+  parse(`{"rig":"a","reset":true}`).apply_to(edit rig)
+  expect rig == Rig()
 }
