@@ -321,3 +321,144 @@ test "a rig is idle by the server's clock, and not by its own" with Shared = lab
   _ = tasks.sleep(1m)
   expect field(reply_to(`{"rig":"new"}`), "ok") == "true"
 }
+
+// Sends some fields to the rig that the tests of jams use.
+fn fly(fields: Str, run_ms: Int = 20_000) -> Text {
+  send("\{\"rig\":\"j\",{fields},\"run_ms\":{run_ms}}")
+}
+
+fn stow() {
+  expect jammed(fly(`"reset":true,"weight_on":[],"airspeed":180,"lever":"up"`)) is none
+}
+
+fn jammed(reply: Str) -> Text? { json.parse(reply).at("state").get("jammed")?.json() }
+fn warnings(reply: Str) -> Text { field(reply, "state.cockpit.warnings") }
+
+fn lamps(reply: Str) -> Text {
+  shown = json.parse(field(reply, "state.cockpit.lamps"))
+  ["nose", "left", "right"].map(leg => shown.at(leg).text()).join(" ")
+}
+
+test "a jammed leg stays put for the lever and the gravity drop, until it's freed" {
+  with_server(() => {
+    stow()
+    caught = fly(`"jams":{"left":{"leg":{"at":0.6}}},"lever":"down"`)
+    expect lamps(caught) == "locked_down unlocked locked_down"
+    expect warnings(caught) == `["gear_unsafe","doors_open"]`
+    expect field(caught, "state.truth.left") == `{"door":1,"leg":0.6,"uplock":0,"downlock":0}`
+    expect jammed(caught) == `{"left":["leg"]}`
+    expect field(fly(`"gravity_drop":true`), "state.truth.left.leg") == "0.6"
+
+    raised = fly(`"gravity_drop":false,"lever":"up"`)
+    expect lamps(raised) == "locked_up unlocked locked_up"
+    expect field(raised, "state.truth.left.leg") == "0.6"
+
+    freed = fly(`"jams":{}`)
+    expect lamps(freed) == "locked_up locked_up locked_up" and jammed(freed) is none
+  })
+}
+
+test "a leg backs away from a one-way jam, and passes it the other way" {
+  with_server(() => {
+    stow()
+    caught = fly(`"jams":{"left":{"leg":{"at":0.6,"toward":1}}},"lever":"down"`)
+    expect field(caught, "state.truth.left.leg") == "0.6"
+
+    raised = fly(`"lever":"up"`)
+    expect lamps(raised) == "locked_up locked_up locked_up"
+    expect warnings(raised) == "[]" and jammed(raised) is none
+
+    dropped = fly(`"jams":{"left":{"leg":{"at":0.6,"toward":0}}},"gravity_drop":true`, 13_500)
+    expect lamps(dropped) == "locked_down locked_down locked_down"
+  })
+}
+
+test "a door that's jammed half open keeps its leg up, whatever its sensor says" {
+  with_server(() => {
+    stow()
+    held = `{"door":0.5,"leg":0,"uplock":1,"downlock":0}`
+    caught = fly(`"jams":{"nose":{"door":{"at":0.5}}},"lever":"down"`)
+    expect field(caught, "state.truth.nose") == held
+    expect lamps(caught) == "locked_up locked_down locked_down"
+    expect field(fly(`"stuck":{"nose":{"door_open":true}}`), "state.truth.nose") == held
+    expect field(fly(`"gravity_drop":true`), "state.truth.nose") == held
+  })
+}
+
+test "a leg whose downlock is jammed half way isn't locked, and doesn't collapse" {
+  with_server(() => {
+    stow()
+    caught = fly(`"jams":{"right":{"downlock":{"at":0.5}}},"lever":"down"`)
+    expect field(caught, "state.truth.right") == `{"door":1,"leg":1,"uplock":0,"downlock":0.5}`
+    expect lamps(caught) == "locked_down locked_down unlocked"
+
+    landed = fly(`"weight_on":["nose","left","right"],"airspeed":120`)
+    expect field(landed, "state.truth") == field(caught, "state.truth")
+    expect warnings(landed) == `["gear_unsafe","gear_not_down","doors_open"]`
+  })
+}
+
+const stiff_leg = `"jams":{"left":{"leg":{"at":0.5,"psi":2800}}},"lever":"down"`
+
+test "a stiff leg waits until the others leave it enough pressure, in frames of any length" {
+  with_server(() => {
+    stow()
+    waiting = fly(stiff_leg, 10_000)
+    expect field(waiting, "state.truth.left.leg") == "0.5" and jammed(waiting) == `{"left":["leg"]}`
+
+    down = send(`{"rig":"j","run_ms":10000}`)
+    expect lamps(down) == "locked_down locked_down locked_down" and jammed(down) is none
+
+    stow()
+    for _ in 1..1000 { _ = fly(stiff_leg, 20) }
+    expect fly(stiff_leg, 20) == down
+  })
+}
+
+test "a stiff leg stops the gravity drop with the reserve full, but not the hydraulics" {
+  with_server(() => {
+    stow()
+    dropped = fly(stiff_leg + `,"gravity_drop":true`)
+    expect field(dropped, "state.truth.left.leg") == "0.5"
+    expect field(dropped, "state.hydraulics.psi") == "3000"
+
+    driven = fly(`"gravity_drop":false`)
+    expect lamps(driven) == "locked_down locked_down locked_down" and warnings(driven) == "[]"
+  })
+}
+
+test "a jammed uplock takes no fluid, but keeps its bay's valve open" {
+  with_server(() => {
+    stow()
+    caught = fly(`"jams":{"left":{"uplock":{}}},"lever":"down"`)
+    expect field(caught, "state.truth.left.door") == "1"
+    expect lamps(caught) == "locked_down locked_up locked_down"
+    expect jammed(caught) == `{"left":["uplock"]}`
+    expect field(fly(`"pump_failed":true`, 10_000), "state.hydraulics.reserve_ml") == "500"
+
+    leaking = fly(`"pump_failed":false,"leaks":{"left":100}`, 10_000)
+    expect field(leaking, "state.hydraulics.reservoir_ml") == "6500"
+  })
+}
+
+test "a bad jam uses up no seq, and a good one can be retried" {
+  with_server(() => {
+    stow()
+    for bad in [
+      `{"leg":{"at":1.5}}`,
+      `{"leg":{"toward":0.5}}`,
+      `{"leg":{"psi":0}}`,
+      `{"leg":{"psi":3001}}`,
+      `{"wheel":{}}`,
+    ] {
+      expect named_in_refusal(`{"rig":"j","seq":1,"jams":{"left":` + bad + `}}`) == ("j", 1)
+    }
+
+    good = `{"rig":"j","seq":1,"jams":{"right":{"downlock":{},"leg":{"at":0.3},"door":{"at":0}}}}`
+    reply = send(good)
+    expect field(reply, "ok") == "true" and field(reply, "state.time_ms") == "20000"
+    expect jammed(reply) == `{"right":["door","downlock"]}`
+    expect send(good) == reply
+    expect field(send(`{"rig":"j","seq":1,"jams":{}}`), "error") == `"stale"`
+  })
+}

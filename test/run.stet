@@ -30,6 +30,26 @@ fn send_largest_bad_requests(socket: net.Socket) {
   }
 }
 
+// All twelve parts are stiff, so each is at its jam for the whole of the longest run.
+fn jam_every_part(socket: net.Socket) {
+  in_bay = `{"door":{"psi":1},"leg":{"psi":1},"uplock":{"psi":1},"downlock":{"psi":1}}`
+  jams = "\{\"nose\":{in_bay},\"left\":{in_bay},\"right\":{in_bay}}"
+  takeoff = `{"rig":"a","reset":true,"weight_on":[],"airspeed":160,"lever":"up","run_ms":60000`
+  expect_reply(
+    socket,
+    (takeoff + `,"jams":` + jams + `}`).pad_end(8192),
+    `"lamps":{"nose":"locked_up","left":"locked_up","right":"locked_up"}`,
+  )
+
+  parts = `["door","leg","uplock","downlock"]`
+  expect_reply(
+    socket,
+    `{"rig":"a","gravity_drop":true,"run_ms":60000}`,
+    `"right":{"door":0,"leg":0,"uplock":1,"downlock":0}},`
+      + "\"jammed\":\{\"nose\":{parts},\"left\":{parts},\"right\":{parts}}",
+  )
+}
+
 fn main() {
   program = Env.get("PROGRAM") else panic("PROGRAM isn't set")
   port = settings.port("PORT") else panic("PORT isn't set")
@@ -50,6 +70,7 @@ fn main() {
     `{"rig":"a","leaks":{"supply":500000},"gravity_drop":true,"run_ms":60000}`,
     `"lamps":{"nose":"locked_down","left":"locked_down","right":"locked_down"}`,
   )
+  jam_every_part(socket)
   send_largest_bad_requests(socket)
   fill_the_lab(socket)
 
