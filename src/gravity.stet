@@ -3,7 +3,7 @@
 // doors. No pressure is behind it, so it never overcomes a jam, even a stiff one.
 import ./bay { Bay, Motion, Travel, full_travel }
 import ./flight { Flight }
-import ./jams { BayJams, stands_between }
+import ./jams { BayJams, obeys_jams, stands_between }
 import ./legs { Leg }
 
 // The airflow helps the nose leg down, but above this speed it holds a main leg short of its lock.
@@ -50,6 +50,7 @@ pub spec fn has_fallen_for(before: Bay, after: Bay, jams: BayJams, ms: Int) -> B
 // Lets a bay fall for one millisecond.
 pub fn fall(edit bay: Bay, leg: Leg, flight: Flight, jams: BayJams) {
   claim if flight.airspeed <= max_locking_airspeed { has_fallen_for(old bay, bay, jams, 1) }
+  claim obeys_jams(old bay, bay, jams, 0)
 
   motion = bay.next_motion(if bay.is_door_open() { :extend } else { :open_door }) else return
   fights_airflow = leg != :nose and flight.airspeed > max_locking_airspeed

@@ -19,7 +19,11 @@ WrittenJam is Json { null_is_none = false }
 
 pub Jam is StandIn {
   fn stand_in(self) -> WrittenJam {
-    WrittenJam { at: @at.map(at => F64(at) / F64(full_travel)), toward: @toward, psi: @psi }
+    at = @at.map(travel => {
+      Fraction.of(F64(travel) / F64(full_travel)) else panic("no part goes past its full travel")
+    })
+
+    WrittenJam { at, toward: @toward, psi: @psi }
   }
 
   fn from_stand_in(take written: WrittenJam) -> Jam? {
@@ -58,12 +62,31 @@ pub fn BayJams.on(self, part: Part) -> Jam? {
   }
 }
 
+// The claims about jams find them by `in_bay`, so they wouldn't notice if that mixed two legs up.
+pub proof fn jams_are_found_by_name(jams: Jams) {
+  claim jams.in_bay(:nose) == jams.nose
+  claim jams.in_bay(:left) == jams.left
+  claim jams.in_bay(:right) == jams.right
+}
+
 // Whether a part would have to move against this jam or through it, to get from one place to
 // another.
 pub spec fn stands_between(fault: Jam?, from: Int, to: Int) -> Bool {
   jam = fault else return false
   at = jam.at else from
   (from <= at < to and jam.toward != 0) or (to < at <= from and jam.toward != 1)
+}
+
+// Whether no part moved against its jam or through it, unless `psi` is enough for that jam.
+pub spec fn obeys_jams(before: Bay, after: Bay, jams: BayJams, psi: Int) -> Bool {
+  obeys(jams.door, before.door, after.door, psi)
+    and obeys(jams.leg, before.leg, after.leg, psi)
+    and obeys(jams.uplock, before.uplock, after.uplock, psi)
+    and obeys(jams.downlock, before.downlock, after.downlock, psi)
+}
+
+spec fn obeys(jam: Jam?, from: Int, to: Int, psi: Int) -> Bool {
+  not stands_between(jam, from, to) or (jam?.psi is some(needed) and needed <= psi)
 }
 
 // How far a motion that's driven with this pressure can go before a jam stops it, which is 0 if its

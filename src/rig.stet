@@ -5,7 +5,7 @@ import ./bay { Bay, Command, Motion, clears_door, full_travel, has_retracted }
 import ./flight { Flight }
 import ./gravity { has_fallen_for, is_way_clear }
 import ./hydraulics { Actuator, Hydraulics, LeakFlow, spills_through }
-import ./jams { Jams }
+import ./jams { Jams, obeys_jams }
 import ./legs { Leg, PerLeg, per_leg }
 import ./sensors { Sensors, Stuck, sense }
 import ./sequencer
@@ -97,6 +97,9 @@ fn Rig.tick(edit self) {
   // A leg never moves through a door that isn't fully open.
   claim every leg: Leg { clears_door(old @bays.at(leg), @bays.at(leg)) }
 
+  // A part never moves against its jam or through it, unless the hydraulics have the jam's psi.
+  claim all_obey_jams(old @bays, @bays, @jams, (old self).driving_psi())
+
   claim is_paid_for(old self, self, 1)
   claim if falls_freely(@flight) { have_fallen_for(old @bays, @bays, @jams, 1) }
 
@@ -118,6 +121,7 @@ fn Rig.tick(edit self) {
 
 fn Rig.follow_sequencer(edit self) {
   claim every leg: Leg { clears_door(old @bays.at(leg), @bays.at(leg)) }
+  claim all_obey_jams(old @bays, @bays, @jams, old @hydraulics.psi())
   claim is_paid_for(old self, self, 0)
   claim if not @flight.gravity_drop {
     spills_through(old @hydraulics, @hydraulics, (old self).running_bay_leaks())
@@ -136,6 +140,7 @@ fn Rig.follow_sequencer(edit self) {
 fn Rig.drive(edit self, leg: Leg, command: Command) {
   claim is_paid_for(old self, self, 0)
   claim spills_through(old @hydraulics, @hydraulics, @leaks.in_bay(leg))
+  claim obeys_jams(old @bays.at(leg), @bays.at(leg), @jams.in_bay(leg), old @hydraulics.psi())
 
   @hydraulics.leak(@leaks.in_bay(leg))
   has_weight = @flight.has_weight_on_wheels()

@@ -20,6 +20,17 @@ pub spec fn have_fallen_for(before: PerLeg<Bay>, after: PerLeg<Bay>, jams: Jams,
   }
 }
 
+spec fn all_obey_jams(before: PerLeg<Bay>, after: PerLeg<Bay>, jams: Jams, psi: Int) -> Bool {
+  every leg: Leg {
+    obeys_jams(before.at(leg), after.at(leg), jams.in_bay(leg), psi)
+  }
+}
+
+// The most pressure that any part is driven with during the next tick.
+spec fn Rig.driving_psi(self) -> Int {
+  if @flight.gravity_drop { 0 } else { @hydraulics.psi() }
+}
+
 // Whether a bay's line is under pressure during the next tick.
 spec fn Rig.is_valve_open(self, leg: Leg) -> Bool {
   is_inhibited = sequencer.inhibit(@flight.lever, @flight.airspeed, @sensors()) is not none
@@ -73,7 +84,9 @@ fn Rig.ticked(take self) -> Rig {
   claim never panics
   claim terminates
   claim identical(result.flight, old @flight)
+  claim result.jams == old @jams
   claim is_safe_step(old @flight, old @bays, result.bays)
+  claim all_obey_jams(old @bays, result.bays, old @jams, (old self).driving_psi())
 
   @tick()
   self
@@ -82,16 +95,21 @@ fn Rig.ticked(take self) -> Rig {
 // The rig as it stands `ms` into a run. Its clock isn't set until the run ends.
 pub spec fn Rig.after(self, ms: Int) -> Rig {
   claim identical(result.flight, @flight)
+  claim result.jams == @jams
 
   if ms <= 0 { self } else { @after(ms - 1).ticked() }
 }
 
 // Whether `end` is this rig after `ms` ticks and nothing else, and each tick kept the rules on
-// doors and weight. A run's two ends can't show that, since a door may open and close in between.
+// doors, weight and jams. A run's two ends can't show that, since a door may open and close in
+// between.
 pub spec fn Rig.runs_safely_to(self, end: Rig, ms: Int) -> Bool {
   end.time_ms == @time_ms + ms
     and identical(@after(ms), Rig { ..end, time_ms: @time_ms })
     and every at in 0..ms { is_safe_step(@flight, @after(at).bays, @after(at + 1).bays) }
+    and every at in 0..ms {
+      all_obey_jams(@after(at).bays, @after(at + 1).bays, @jams, @after(at).driving_psi())
+    }
 }
 
 spec fn is_safe_step(flight: Flight, before: PerLeg<Bay>, after: PerLeg<Bay>) -> Bool {
