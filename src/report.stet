@@ -3,6 +3,7 @@ import json { Json }
 import ./bay { Bay, Part, Travel, full_travel }
 import ./cockpit { Panel }
 import ./hydraulics { Psi, Volume }
+import ./jams { Jam }
 import ./legs { Leg, PerLeg, per_leg }
 import ./rig { Rig }
 import ./sensors { Sensors }
@@ -28,12 +29,28 @@ spec fn Positions.are_those_of(self, bay: Bay) -> Bool {
     and identical(@downlock, F64(bay.downlock) / 1_000_000.0)
 }
 
+// Whether a leg's entry in `jammed` lists a part just when that part is at its jam.
+spec fn lists_if_caught(parts: [Part], part: Part, jam: Jam?, position: Int) -> Bool {
+  parts.has(part) == (jam is some(found) and (found.at else position) == position)
+}
+
 pub fn of(rig: Rig) -> Report {
   claim result.time_ms == rig.time_ms
   claim result.cockpit == cockpit.panel(rig)
 
   // Each leg's truth is where its own parts are, whatever its sensors say.
   claim every leg: Leg { result.truth.at(leg).are_those_of(rig.bays.at(leg)) }
+
+  // A part is listed as jammed just when it's at its own jam.
+  claim every leg: Leg {
+    bay = rig.bays.at(leg)
+    jams = rig.jams.in_bay(leg)
+    parts = result.jammed?.at(leg) else []
+    lists_if_caught(parts, :door, jams.door, bay.door)
+      and lists_if_caught(parts, :leg, jams.leg, bay.leg)
+      and lists_if_caught(parts, :uplock, jams.uplock, bay.uplock)
+      and lists_if_caught(parts, :downlock, jams.downlock, bay.downlock)
+  }
 
   // A sensor tells the truth about its own part, unless a caller has stuck it.
   claim every leg: Leg {

@@ -1,5 +1,5 @@
 import ./flights { airborne }
-import ./jams { BayJams, Jam }
+import ./jams { BayJams }
 
 // The right leg never left its lock, the airflow holds the left, and the nose leg is half locked.
 fn with_legs_apart() -> Rig {
