@@ -569,3 +569,35 @@ test "the gravity drop doesn't force even the least stiff part" {
   rig.run(20_000)
   expect rig.bays.left.is_locked_up() and rig.hydraulics.psi() == 3000
 }
+
+// Where a fall ends, worked out a whole stroke at a time.
+fn resting_place(bay: Bay, jams: BayJams) -> [Int; 4] {
+  var positions = bay.positions()
+  strokes = [(0, jams.door, 1), (2, jams.uplock, 0), (1, jams.leg, 1), (3, jams.downlock, 1)]
+  for (index, fault, end) in strokes {
+    from = positions[index]
+    to = end * full_travel
+    positions[index] = to
+    if fault is some(jam) and jam.toward != 1 - end {
+      at = jam.at else from
+      if at != to and min(from, to) <= at <= max(from, to) {
+        positions[index] = at
+        break
+      }
+    }
+  }
+
+  positions
+}
+
+test "a fall ends at the first jam in its way" (jams: Jams, lever: Lever, pause: Tenths) {
+  var rig = about_to_go(lever)
+  rig.run(pause * 100)
+  before = rig.bays
+  rig.jams = jams
+  rig.flight.gravity_drop = true
+  rig.run(13_500)
+  for leg in Leg.all {
+    expect rig.bays.at(leg).positions() == resting_place(before.at(leg), jams.in_bay(leg))
+  }
+}
