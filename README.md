@@ -31,6 +31,21 @@ locked_down locked_down locked_down
 locked_down locked_down disagree
 ```
 
+In this one the left leg jams partway down. Neither the lever nor the gravity drop frees it, so the aircraft lands on two legs:
+
+```python
+step(reset=True, weight_on=[], airspeed=180, lever="up", run_ms=20000)
+step(jams={"left": {"leg": {"at": 0.6}}}, lever="down", run_ms=20000)
+step(gravity_drop=True, run_ms=15000)
+step(weight_on=["nose", "right"], airspeed=120, run_ms=5000)
+```
+```text
+locked_up locked_up locked_up
+locked_down unlocked locked_down
+locked_down unlocked locked_down
+locked_down unlocked locked_down
+```
+
 ## Requests
 A request is one JSON object in a datagram of up to 8,192 bytes. Only `rig` is required. A setting that's left out stays as it was, and one that's given is replaced whole, so `"leaks": {}` mends every leak.
 
@@ -44,6 +59,7 @@ A request is one JSON object in a datagram of up to 8,192 bytes. Only `rig` is r
 | `airspeed` | Knots, from 0. |
 | `weight_on` | A list of the wheels with weight on them, from `"nose"`, `"left"` and `"right"`. |
 | `stuck` | For any leg, what any of its sensors is stuck at. |
+| `jams` | For any leg, a jam for any of its `door`, `leg`, `uplock` and `downlock`. See [Jams](#jams). |
 | `leaks` | Whole mL/s at full pressure, up to 500,000. A `supply` leak always runs. A `nose`, `left` or `right` leak runs only while that bay is commanded to move. |
 | `pump_failed` | `true` leaves only the reserve. |
 | `run_ms` | How long to simulate once the settings are applied, up to 60,000. **Time passes only when you ask,** so every run repeats exactly. |
@@ -60,6 +76,7 @@ A reply is `{"ok": true, "rig": …, "seq": …, "state": …}`, with `seq` only
 | `cockpit.lever_inhibit` | Only there if the sequencer overrules the lever. Retraction is by `weight_on_wheels` (on any weight sensor) or `too_slow` (below 100 knots), and extension by `too_fast` (above 270). |
 | `hydraulics` | `psi`, `reserve_ml` and `reservoir_ml`. |
 | `truth` | For each leg, how far its `door` is open, its `leg` is extended, and its `uplock` and `downlock` are engaged, from 0 to 1. |
+| `jammed` | Only there if a part is at its jam, as in `{"left": ["leg"]}`. For each leg that has any, it lists those parts in the order `door`, `leg`, `uplock`, `downlock`. A part is at its jam if it's exactly at `at`, or the jam has no `at`, whether or not anything pushes it. |
 
 A refusal changes nothing. It has `"ok": false`, a `detail` in words, and one of these as its `error`:
 - `bad_request`: the JSON is malformed, or a field is unknown or out of range.
@@ -78,7 +95,22 @@ Each bay opens its door, releases one lock, moves its leg, engages the other loc
 
 The sequencer goes by the sensors, so a stuck one can strand a leg or leave a door open. The interlocks for the doors and for weight are mechanical, and no sensor fools them.
 
-The gravity drop overrides the lever and leaves the doors open. Above 210 knots, the airflow holds the main legs short of their locks.
+The gravity drop overrides the lever and leaves the doors open. At 210 knots or less, it takes up to 13.5 seconds to lock down every leg that no jam of its own stands in the way of, whatever else has failed. Above 210 knots, the airflow holds the main legs short of their locks.
+
+## Jams
+    "jams": {"left": {"leg": {"at": 0.6, "toward": 1}}, "nose": {"uplock": {}}}
+
+| Field | Meaning | If it's left out |
+|-|-|-|
+| `at` | Where the part catches, from 0 to 1 as in `truth`, to the nearest millionth. It moves as usual elsewhere, and stops exactly there. | The part is held wherever it is. |
+| `toward` | 0 or 1. Only movement toward that end is stopped, so 1 stops a door opening, a leg extending or a lock engaging. | The jam works both ways. |
+| `psi` | A whole number from 1 to 3,000. The part is merely stiff, and moves at its usual speed in each millisecond in which the hydraulics drive it with at least this pressure. | No pressure is enough. |
+
+A jam never wears off, and setting or clearing one moves nothing by itself.
+- The gravity drop never overcomes a jam, even a stiff one. It takes each leg as far as that leg's own jams allow.
+- A held part takes no fluid. Its bay's valve stays open while the sequencer commands it, so a leak there keeps running.
+- No step is skipped. A door that's held short of fully open keeps its leg where it is, and a lock that's held half way is neither engaged nor released.
+- The sequencer and the cockpit learn of a jam only through the sensors. A leg that isn't locked doesn't collapse under weight.
 
 ## What's proved
 These hold for any requests and any faults.
@@ -86,7 +118,8 @@ These hold for any requests and any faults.
 **The gear**
 - With weight on any wheel, with the lever down, in a gravity drop or below 100 knots, no downlock loosens, no leg rises and no uplock engages, in any millisecond of a run. The weight may come from this request, an earlier one, a reset or a new rig.
 - In every millisecond, a leg moves only while its door is fully open, and the door stays fully open until the leg is locked. A reset replaces the aircraft, and doesn't count as movement.
-- At 210 knots or less, the gravity drop has all three legs locked down after 13.5 seconds, in one run or in several.
+- In every millisecond, no part moves against its jam or through it, unless the gravity handle is stowed and that millisecond began with at least the jam's `psi`.
+- At 210 knots or less, after 13.5 seconds of gravity drop in one run or in several, every leg is locked down that no jam of its own stands in the way of.
 
 **The fluid**
 - Fluid is never created, and is lost only through a leak, no faster than the leak's rating. A bay's leak spills only while its own valve is open, and never during a gravity drop. A leak under pressure always spills something.
@@ -94,6 +127,7 @@ These hold for any requests and any faults.
 
 **What a caller is told**
 - Each leg's `truth` is where its own parts are, and each sensor reads its own part, or what it's stuck at.
+- `jammed` lists a part exactly when it's at its jam.
 - A leg shows as locked down exactly when both of its downlock sensors say so and its uplock sensor is off. The other lamps follow the lock sensors exactly too.
 - If either of a leg's downlock sensors works, it shows as locked down only if it is. If it isn't, there's a `gear_unsafe` warning with the lever down, and `gear_not_down` below 140 knots.
 
@@ -112,8 +146,10 @@ These hold for any requests and any faults.
 **Only tested:**
 - what the sequencer commands, and so when a valve is open, the inhibit above 270 knots, and that healthy gear ends up where the lever does
 - the timings, the slowing, the stall pressures, the exact amount that a leak spills, and that the airflow holds a dropped leg above 210 knots
+- that a part gets as far as its jam and takes no fluid while it's held, that the hydraulics move it freely otherwise, and that a stiff one moves just when its `psi` is left after its bay's leak and the bays before it
+- the order of `jammed`, and that it leaves out what's empty
 - the gauges, `lever_inhibit`, the other warnings, and that no warning is raised without cause
 - that the rest of a new or reset rig is as described, beyond its weight and its locked legs
 - that the server applies each request to the rigs that it keeps, and not to a copy, and tells idle rigs by its own clock
 - that a `bad_request` names each valid `rig` and `seq` that was sent once, and never one that wasn't sent
-- reading requests, writing the rest of each reply, which datagrams get no reply, callers that act at once, and the socket
+- reading requests (which includes rounding a jam's `at`), writing the rest of each reply, which datagrams get no reply, callers that act at once, and the socket
