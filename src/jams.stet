@@ -45,7 +45,7 @@ pub data Jams {
   right: BayJams = BayJams {},
 }
 
-pub fn Jams.in_bay(self, leg: Leg) -> BayJams {
+pub fn Jams.in_bay(self, leg: Leg) -> read BayJams {
   match leg {
     :nose => @nose
     :left => @left
@@ -53,7 +53,7 @@ pub fn Jams.in_bay(self, leg: Leg) -> BayJams {
   }
 }
 
-pub fn BayJams.on(self, part: Part) -> Jam? {
+pub fn BayJams.on(self, part: Part) -> read Jam? {
   match part {
     :door => @door
     :leg => @leg
