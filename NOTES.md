@@ -1,5 +1,8 @@
 # Notes
 
+## Open question
+**Should a copy clear the last `seq` of the rig that it replaces?** The ticket for `copy_from` says that a copy starts afresh, so that a script can number its requests from 1. On a name that has already taken numbered requests, that clashes with rule 6: the server can't tell the new try's `seq` 1 from a late or doubled one of the last try, which would then move the new aircraft. So rule 6 is kept, and such a rig keeps its own last `seq`, as it does through a reset. Any other copy can be numbered from 1. To allow that everywhere, either rule 6 has to end at a copy, or requests have to say which try they belong to.
+
 ## Rules that must always hold
 1. The gear never retracts with weight on the wheels: no leg unlocks from down, rises or locks up.
 2. A leg never moves through a door that isn't fully open, and a door never closes on a leg.
@@ -7,10 +10,11 @@
 4. The parts get no more fluid than the pump and the reserve can give, and fluid is lost only through a leak.
 5. At 210 knots or less, the gravity drop locks down in 13.5 seconds every leg that no jam of its own stands in the way of, whatever else has failed.
 6. A numbered request that arrives twice, or late, never moves the rig again, for as long as the server keeps that rig.
-7. A request for one rig never moves another.
+7. A request for one rig never moves another. So copying never moves the original, and nothing that's done to either one afterwards moves the other.
 8. A refusal never names a rig or a number that its request didn't send.
 9. A refused request changes nothing: it makes no rig, moves none and uses up no `seq`.
 10. A part never moves against its jam or through it, unless the hydraulics drive it with the jam's `psi`.
+11. A copied aircraft behaves exactly as its original would, given the same settings and time.
 
 ## Other rules
 - Time passes only by `run_ms`. A caller that wants real time sends its frame's length with each frame.
@@ -27,8 +31,9 @@
 - A jam's `psi` is compared with the pressure that would drive its part: what's left once its bay's leak, and the bays before it in the order nose, left, right, have taken that millisecond's fluid. So the gauge can read a little more than a held part gets.
 - In the millisecond in which a part reaches its jam, it takes a whole millisecond's fluid, as it does at the end of its stroke.
 - A jam's `at` has to be from 0 to 1 before it's rounded. Its `toward` and `psi` are written like the other whole numbers, so `1.0` is a `bad_request`. So is a `null` anywhere inside `jams`, though `"jams": null` counts as left out, as for `stuck`.
-- Mending a leak doesn't bring back the fluid. Only a reset does.
-- A reset keeps the rig's last `seq`, so that a late datagram can't reach the new aircraft. A caller that restarts goes on from `last_seq`, or picks a new name.
+- Mending a leak doesn't bring back the fluid. Only replacing the aircraft does, by a reset or a copy.
+- A reset or a copy keeps the rig's own last `seq`, so that a late datagram can't reach the new aircraft. A caller that restarts goes on from `last_seq`, or picks a new name.
+- A copy's `seq` is checked before its original is looked up. So a late one is `stale`, and a retry is `ok` and copies nothing, even if the original has gone.
 - A rig that was dropped, or lost in a restart, comes back parked with `ok`, its clock at 0 and no last `seq`. So a retry from before then runs again, which is the limit in rule 6.
 - A `bad_request` carries each of `rig` and `seq` that's valid, if the datagram is one well-formed JSON object that has that field just once. Half a surrogate pair, a repeated name or deep nesting in another field doesn't make the object malformed, but bytes that aren't UTF-8 do.
 - A datagram gets no reply if it's too long, doesn't begin as a JSON object, or begins as the server's replies do.
