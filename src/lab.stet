@@ -26,19 +26,19 @@ spec fn Bench.is_stale(self, request: Request) -> Bool {
 
 spec fn Bench.is_idle(self, now: MonotonicTime) -> Bool { now - @last_used >= 1h }
 
-// A repeat of the last numbered request succeeds without running again, so that a caller can retry
-// when a reply is lost.
-fn Bench.handle(edit self, request: Request) fails Refusal {
+// Records a request's number, and returns whether to carry it out. A repeat of the last numbered
+// request succeeds without running again, so that a caller can retry when a reply is lost.
+fn Bench.admit(edit self, request: Request) -> Bool fails Refusal {
   claim if (old self).is_stale(request) { fails :stale(_) } else { succeeds }
-  claim if succeeds and not (old self).is_repeat(request) { request.leads(old @rig, @rig) }
+  claim if succeeds { result == not (old self).is_repeat(request) }
 
   if request.seq is some(seq) {
-    if @last_numbered == request { return }
+    if @last_numbered == request { return false }
     if @last_numbered?.seq is some(last_seq) and seq <= last_seq { fail :stale(last_seq) }
     @last_numbered = request
   }
 
-  request.apply_to(edit @rig)
+  true
 }
 
 pub type Lab { benches: Table<Text, Bench> = Table() }
@@ -51,6 +51,15 @@ pub fn new() -> SharedState<Lab> { shared_state.new(Lab {}, Lab.visit_tables) }
 // The bench that a request for this name would find.
 spec fn Lab.bench_for(self, name: Text, now: MonotonicTime) -> Bench {
   @benches.get(name) else Bench { last_used: now }
+}
+
+// The aircraft that a request starts from, which for a copy is its original's.
+spec fn Lab.aircraft_for(self, request: Request) -> Rig {
+  @benches.get(request.copy_from else request.rig)?.rig else Rig()
+}
+
+spec fn Lab.lacks_original_for(self, request: Request) -> Bool {
+  request.copy_from is some(name) and not @benches.has(name)
 }
 
 spec fn Lab.lacks_room_for(self, name: Text) -> Bool {
@@ -98,6 +107,7 @@ fn Lab.make_room(edit self, now: MonotonicTime) fails Refusal {
 // Carries out a request, on a new rig if its name is new, and returns the rig as it then stands.
 pub fn Lab.handle(edit self, request: Request, now: MonotonicTime) -> Rig fails Refusal {
   spec found = (old self).bench_for(request.rig, now)
+  spec start = if found.is_repeat(request) { found.rig } else { (old self).aircraft_for(request) }
 
   // The rig that's returned is the one that's kept, so the next request starts from it.
   claim if succeeds {
@@ -107,22 +117,23 @@ pub fn Lab.handle(edit self, request: Request, now: MonotonicTime) -> Rig fails 
   }
 
   // The gear never retracts with weight on the wheels, whichever request put it there.
-  claim if succeeds and request.is_on_ground(found.rig) {
-    none_retracted(found.rig.bays, result.bays)
-  }
+  claim if succeeds and request.is_on_ground(start) { none_retracted(start.bays, result.bays) }
 
   // Any request but a repeat is carried out, within the rules on doors, fluid and the gravity drop.
   claim if succeeds {
     if found.is_repeat(request) {
       identical(result, found.rig)
     } else {
-      request.leads(found.rig, result)
+      request.leads(start, result)
     }
   }
 
-  // A request is refused only for its number or for lack of room, and a refusal changes nothing.
+  // A request is refused only for its number, for lack of a rig to copy or for lack of room, in
+  // that order, and a refusal changes nothing.
   claim if found.is_stale(request) {
     fails :stale(_)
+  } else if (old self).lacks_original_for(request) and not found.is_repeat(request) {
+    fails :unknown_rig
   } else {
     succeeds or (fails :full and (old self).lacks_room_for(request.rig))
   }
@@ -168,10 +179,19 @@ pub fn Lab.handle(edit self, request: Request, now: MonotonicTime) -> Rig fails 
     }
   }
 
-  if not @benches.has(request.rig) and @benches.size() >= max_rigs { @make_room(now) }
-
   var bench = @benches.get(request.rig) else Bench { last_used: now }
-  bench.handle(request)
+  if bench.admit(request) {
+    // The original is read first, since making room may drop it. Only the aircraft is replaced: the
+    // bench keeps its own last number, so that a late request can't move the copy.
+    if request.copy_from is some(name) {
+      original = @benches.get(name) else fail :unknown_rig
+      bench.rig = original.rig
+    }
+
+    if not @benches.has(request.rig) and @benches.size() >= max_rigs { @make_room(now) }
+    request.apply_to(edit bench.rig)
+  }
+
   bench.last_used = now
   @benches.put(request.rig, bench)
   bench.rig

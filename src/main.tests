@@ -462,3 +462,115 @@ test "a bad jam uses up no seq, and a good one can be retried" {
     expect field(send(`{"rig":"j","seq":1,"jams":{}}`), "error") == `"stale"`
   })
 }
+
+fn state(reply: Str) -> Text {
+  expect field(reply, "ok") == "true"
+  field(reply, "state")
+}
+
+// Leaves rig "a" leaking in mid-extension, with a jam ahead of its left leg, and returns its state.
+fn reach_bad_moment() -> Text {
+  _ = send(`{"rig":"a","weight_on":[],"airspeed":180,"lever":"up","run_ms":20000}`)
+  state(
+    send(
+      `{"rig":"a","seq":40,"lever":"down","jams":{"left":{"leg":{"at":0.6}}},`
+        + `"leaks":{"supply":10},"run_ms":5000}`
+    )
+  )
+}
+
+test "a copy has its original's state, under its own name" {
+  with_server(() => {
+    moment = reach_bad_moment()
+    expect field(moment, "time_ms") == "25000" and field(moment, "hydraulics.psi") == "1651"
+    expect field(moment, "truth.left.leg") == "0.237855"
+    expect send(`{"rig":"b","copy_from":"a"}`) == `{"ok":true,"rig":"b","state":` + moment + `}`
+  })
+}
+
+test "a copy runs as its original would, and leaves it where it was" {
+  with_server(() => {
+    moment = reach_bad_moment()
+    tried = send(`{"rig":"b","copy_from":"a","run_ms":20000}`)
+    expect field(tried, "state.time_ms") == "45000"
+    expect field(tried, "state.truth.left.leg") == "0.6" and jammed(tried) == `{"left":["leg"]}`
+    expect field(tried, "state.hydraulics.reservoir_ml") == "7285.48"
+
+    expect state(send(`{"rig":"a"}`)) == moment
+    expect state(send(`{"rig":"a","run_ms":20000}`)) == state(tried)
+  })
+}
+
+test "a copy takes its request's settings, outlasts its original's reset and can be copied" {
+  with_server(() => {
+    _ = reach_bad_moment()
+    dropped = send(`{"rig":"b","copy_from":"a","jams":{},"gravity_drop":true,"run_ms":13500}`)
+    expect field(dropped, "state.time_ms") == "38500"
+    expect lamps(dropped) == "locked_down locked_down locked_down"
+    expect warnings(dropped) == `["doors_open"]`
+    expect field(dropped, "state.hydraulics.reservoir_ml") == "7325.975"
+
+    _ = send(`{"rig":"a","reset":true}`)
+    expect state(send(`{"rig":"b"}`)) == state(dropped)
+    expect state(send(`{"rig":"c","copy_from":"b"}`)) == state(dropped)
+  })
+}
+
+test "a copy leaves nothing of the aircraft that it replaces" {
+  with_server(() => {
+    _ = reach_bad_moment()
+    fresh = state(send(`{"rig":"new","copy_from":"a","run_ms":20000}`))
+    _ = send(`{"rig":"b","pump_failed":true,"stuck":{"nose":{"downlock_a":false}},"run_ms":60000}`)
+    expect send(`{"rig":"b","copy_from":"a","run_ms":20000}`)
+      == `{"ok":true,"rig":"b","state":` + fresh + `}`
+  })
+}
+
+test "the original's seq stays with the original" {
+  with_server(() => {
+    _ = reach_bad_moment()
+    _ = send(`{"rig":"b","copy_from":"a"}`)
+    first = state(send(`{"rig":"b","seq":1,"run_ms":1000}`))
+    expect field(first, "time_ms") == "26000" and field(first, "truth.left.leg") == "0.337998"
+
+    late = send(`{"rig":"a","seq":1}`)
+    expect field(late, "error") == `"stale"` and field(late, "last_seq") == "40"
+  })
+}
+
+test "a late or doubled request from the last try doesn't move the next" {
+  with_server(() => {
+    moment = reach_bad_moment()
+    first = `{"rig":"b","seq":1,"copy_from":"a","run_ms":1000}`
+    delayed = `{"rig":"b","seq":2,"gravity_drop":true,"run_ms":1000}`
+    last = `{"rig":"b","seq":3,"run_ms":1000}`
+    _ = send(first)
+    _ = send(last)
+    expect state(send(`{"rig":"b","copy_from":"a"}`)) == moment
+
+    for late in [first, delayed] {
+      reply = send(late)
+      expect field(reply, "error") == `"stale"` and field(reply, "last_seq") == "3"
+    }
+
+    expect state(send(last)) == moment
+    expect field(send(`{"rig":"b","seq":4,"run_ms":1000}`), "state.time_ms") == "26000"
+  })
+}
+
+test "a copy of an unknown rig is refused, and makes no rig, moves none and uses up no seq" {
+  with_server(() => {
+    moment = reach_bad_moment()
+    for (request, named) in [
+      (`{"rig":"b","seq":1,"copy_from":"x"}`, `"rig":"b","seq":1`),
+      (`{"rig":"c","copy_from":"b"}`, `"rig":"c"`),
+      (`{"rig":"a","copy_from":"x"}`, `"rig":"a"`),
+      (`{"rig":"a","seq":41,"copy_from":"x","run_ms":20}`, `"rig":"a","seq":41`),
+    ] {
+      expect send(request).starts_with(`{"ok":false,` + named + `,"error":"unknown_rig","detail":"`)
+    }
+
+    expect state(send(`{"rig":"a"}`)) == moment
+    expect state(send(`{"rig":"a","seq":41}`)) == moment
+  })
+}

@@ -17,6 +17,7 @@ pub data Request is Json {
   rig: RigName,
   seq: Seq? = none,
   reset: Bool = false,
+  copy_from: RigName? = none,
   lever: Lever? = none,
   gravity_drop: Bool? = none,
   airspeed: Knots? = none,
@@ -93,7 +94,7 @@ pub fn Request.apply_to(self, edit rig: Rig) {
   rig.run(@run_ms)
 }
 
-pub type Refusal = full | stale(last_seq: Seq)
+pub type Refusal = full | stale(last_seq: Seq) | unknown_rig
 
 data Success is Json { ok: Bool = true, rig: RigName, seq: Seq?, state: Report }
 
@@ -135,6 +136,12 @@ pub fn refused(request: Request, refusal: Refusal) -> Text {
       error: "stale",
       detail: "seq must be above last_seq",
       last_seq,
+    }
+    :unknown_rig => Failure {
+      rig: request.rig,
+      seq: request.seq,
+      error: "unknown_rig",
+      detail: "no rig has the name in copy_from",
     }
   })
 }
