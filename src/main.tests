@@ -574,3 +574,19 @@ test "a copy of an unknown rig is refused, and makes no rig, moves none and uses
     expect state(send(`{"rig":"a","seq":41}`)) == moment
   })
 }
+
+test "copy_from has to name another rig, without a reset, and a null counts as left out" {
+  with_server(() => {
+    moment = reach_bad_moment()
+    for bad in [`""`, `7`, "\"{"a".repeat(65)}\"", `"b"`, `"\u0062"`, `"a","reset":true`] {
+      request = `{"rig":"b","seq":1,"copy_from":` + bad + `}`
+      expect named_in_refusal(request) == ("b", 1)
+      expect field(send(request), "detail").contains("copy_from")
+    }
+
+    parked = state(send(`{"rig":"b","copy_from":null}`))
+    expect parked == state(send(`{"rig":"new"}`)) and field(parked, "time_ms") == "0"
+    expect state(send(`{"rig":"b","copy_from":"a","reset":false}`)) == moment
+    expect state(send(`{"rig":"b","copy_from":null,"reset":true}`)) == parked
+  })
+}

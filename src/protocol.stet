@@ -28,6 +28,8 @@ pub data Request is Json {
   pump_failed: Bool? = none,
   run_ms: RunMs = 0,
 }
+  where copy_from != rig, "copy_from must name another rig",
+    copy_from is none or not reset, "copy_from can't come with reset"
 
 // The rig with this request's settings, before any time passes.
 pub spec fn Request.set_up(self, before: Rig) -> Rig {
