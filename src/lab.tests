@@ -40,3 +40,69 @@ test "a stale request's settings are ignored, and a repeat doesn't undo a later 
   expect lab.handle(Request { ..takeoff, seq: 1, reset: true }, now) fails :stale(2)
   expect lab.handle(takeoff, now) == landed
 }
+
+// A full lab, in which "old" was last used at `start`, and every other rig a minute later.
+fn full_lab(start: MonotonicTime) -> Lab {
+  var lab = Lab {}
+  _ = lab.handle(Request { rig: "old", run_ms: 7 }, start)
+  for i in 1..max_rigs { _ = lab.handle(Request { rig: "rig-{i}" }, start + 1m) }
+  lab
+}
+
+test "a new copy needs room, may take its idle original's, and can then be retried" {
+  start = Clock.monotonic()
+  var lab = full_lab(start)
+  copying = Request { rig: "new", seq: 2, copy_from: "old", run_ms: 1 }
+  expect lab.handle(copying, start + 59m) fails :full
+
+  // A name that's in use needs no room, and being copied doesn't keep a rig from going idle.
+  expect lab.handle(Request { rig: "rig-1", copy_from: "old" }, start + 59m).time_ms == 7
+  expect lab.handle(copying, start + 1h).time_ms == 8
+  expect lab.handle(Request { rig: "rig-1", copy_from: "old" }, start + 1h) fails :unknown_rig
+
+  expect lab.handle(copying, start + 1h).time_ms == 8
+  expect lab.handle(Request { ..copying, seq: 1 }, start + 1h) fails :stale(2)
+}
+
+test "an unknown original comes before a full lab, and no rig is dropped for it" {
+  start = Clock.monotonic()
+  var lab = full_lab(start)
+  slip = Request { rig: "new", copy_from: "odl" }
+  expect lab.handle(slip, start + 59m) fails :unknown_rig
+  expect lab.handle(slip, start + 2h) fails :unknown_rig
+  expect lab.benches.size() == max_rigs
+}
+
+test "a retried copy doesn't copy again" {
+  now = Clock.monotonic()
+  var lab = Lab {}
+  copying = Request { rig: "b", seq: 1, copy_from: "a", run_ms: 1 }
+  _ = lab.handle(Request { rig: "a", run_ms: 10 }, now)
+  _ = lab.handle(copying, now)
+  _ = lab.handle(Request { rig: "a", run_ms: 100 }, now)
+  _ = lab.handle(Request { rig: "b", run_ms: 1000 }, now)
+  expect lab.handle(copying, now).time_ms == 1011
+}
+
+// Sends what a generated request asks of its aircraft to the rig with this name.
+fn Lab.fly(edit self, name: protocol.RigName, request: Request) -> Rig {
+  @handle(Request { ..request, rig: name, seq: none, copy_from: none }, Clock.monotonic())
+}
+
+test "a copy and its original fly alike, and neither moves the other" (
+  past: Request,
+  replaced: Request,
+  future: [Request; 2],
+) {
+  var lab = Lab {}
+  var moment = lab.fly("a", past)
+  _ = lab.fly("b", replaced)
+  expect lab.handle(Request { rig: "b", copy_from: "a" }, Clock.monotonic()) == moment
+
+  for request in future {
+    tried = lab.fly("b", request)
+    expect lab.benches.at("a").rig == moment
+    moment = lab.fly("a", request)
+    expect moment == tried and lab.benches.at("b").rig == tried
+  }
+}

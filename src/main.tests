@@ -590,3 +590,17 @@ test "copy_from has to name another rig, without a reset, and a null counts as l
     expect state(send(`{"rig":"b","copy_from":null,"reset":true}`)) == parked
   })
 }
+
+test "callers that copy each other's rigs at once each get their own turn" {
+  requests = [`{"rig":"a","copy_from":"b","run_ms":1}`, `{"rig":"b","copy_from":"a","run_ms":2}`]
+  with_server(() => {
+    _ = send(`{"rig":"a","run_ms":10}`)
+    _ = send(`{"rig":"b","run_ms":20}`)
+    replies = simulate(only: [], () => {
+      tasks.map_index(2, i => send(requests[i], caller: "caller-{i}"))
+    })
+
+    clocks = replies.map(reply => field(reply, "state.time_ms"))
+    expect clocks == ["21", "23"] or clocks == ["13", "12"]
+  })
+}
