@@ -79,7 +79,20 @@ pub spec fn Request.leads(self, before: Rig, after: Rig) -> Bool {
       or have_fallen_for(start.bays, after.bays, start.jams, @run_ms))
 }
 
-// Changes the rig's settings, and then lets time pass.
+// A copied aircraft behaves exactly as its original would. Where a request leads depends only on
+// its settings, its time and the aircraft that it starts from, so two that are alike stay alike.
+pub proof fn copies_behave_alike(request: Request, name: RigName, seq: Seq?, start: Rig) {
+  to_original = Request { ..request, rig: name, seq, copy_from: none }
+  claim every copied: Rig {
+    every original: Rig {
+      if request.leads(start, copied) and to_original.leads(start, original) {
+        identical(copied, original)
+      }
+    }
+  }
+}
+
+// Changes the rig's settings, and then lets time pass. The lab has already made any copy.
 pub fn Request.apply_to(self, edit rig: Rig) {
   claim @leads(old rig, rig)
   claim if @is_on_ground(old rig) { none_retracted(old rig.bays, rig.bays) }
