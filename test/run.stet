@@ -20,6 +20,21 @@ fn fill_the_lab(socket: net.Socket) {
   expect_reply(socket, `{"rig":"one too many"}`, `"error":"full"`)
 }
 
+// Hands the aircraft with every part jammed along all the longest names, and then runs the last.
+fn copy_through_the_lab(socket: net.Socket) {
+  var original = "a"
+  for i in 1..10_000 {
+    name = i.zero_pad(64)
+    expect_reply(socket, "\{\"rig\":\"{name}\",\"copy_from\":\"{original}\"}", `"jammed":`)
+    original = name
+  }
+
+  longest_run = "\{\"rig\":\"a\",\"copy_from\":\"{original}\",\"run_ms\":60000}"
+  expect_reply(socket, longest_run.pad_end(8192), `"time_ms":180000`)
+  expect_reply(socket, `{"rig":"one too many","copy_from":"a"}`, `"error":"full"`)
+  expect_reply(socket, `{"rig":"one too many","copy_from":"b"}`, `"error":"unknown_rig"`)
+}
+
 // The deepest and the widest objects that fit in a datagram still get their rig and seq back.
 fn send_largest_bad_requests(socket: net.Socket) {
   deepest = `"flaps":` + "[".repeat(4082) + "]".repeat(4082) + ","
@@ -73,6 +88,7 @@ fn main() {
   jam_every_part(socket)
   send_largest_bad_requests(socket)
   fill_the_lab(socket)
+  copy_through_the_lab(socket)
 
   if exec.stop(server, :term, 10s) is not :exited(0) { panic("the server didn't stop cleanly") }
 }
