@@ -46,14 +46,39 @@ locked_down unlocked locked_down
 locked_down unlocked locked_down
 ```
 
+Here a line bursts in mid-extension, and two recoveries are tried from that moment, each on a copy. Cycling the lever leaves the legs hanging, and the gravity drop locks them down. The original is still where it was:
+
+```python
+step(reset=True, weight_on=[], airspeed=180, lever="up", run_ms=20000)
+step(lever="down", run_ms=5000)
+step(leaks={"supply": 1500}, run_ms=1000)
+
+step(rig="try", copy_from="demo", lever="up", run_ms=5000)
+step(rig="try", lever="down", run_ms=10000)
+
+step(rig="try", copy_from="demo", gravity_drop=True, run_ms=15000)
+
+step()
+```
+```text
+locked_up locked_up locked_up
+unlocked unlocked unlocked
+unlocked unlocked unlocked
+unlocked unlocked unlocked
+unlocked unlocked unlocked
+locked_down locked_down locked_down
+unlocked unlocked unlocked
+```
+
 ## Requests
 A request is one JSON object in a datagram of up to 8,192 bytes. Only `rig` is required. A setting that's left out stays as it was, and one that's given is replaced whole, so `"leaks": {}` mends every leak.
 
 | Field | Meaning |
 |-|-|
-| `rig` | A name of 1 to 64 bytes. A new name gets a parked aircraft. Callers that use the same name share a rig. |
+| `rig` | A name of 1 to 64 bytes. A new name gets a parked aircraft, unless it's a copy. Callers that use the same name share a rig. |
 | `seq` | A number that rises with each request to this rig. Sending the last numbered request again just returns the present state, so it's safe to retry. A request with no `seq` always runs. |
 | `reset` | `true` first restores a parked aircraft with all its fluid, no faults and its clock at 0. |
+| `copy_from` | Another rig's name. This rig's aircraft is first replaced by a copy of that one's. See [Copies](#copies). |
 | `lever` | `"up"` or `"down"`. It can be reversed at any moment. |
 | `gravity_drop` | `true` pulls the handle, and `false` stows it. |
 | `airspeed` | Knots, from 0. |
@@ -78,17 +103,18 @@ A reply is `{"ok": true, "rig": …, "seq": …, "state": …}`, with `seq` only
 | `truth` | For each leg, how far its `door` is open, its `leg` is extended, and its `uplock` and `downlock` are engaged, from 0 to 1. |
 | `jammed` | Only there if a part is at its jam, as in `{"left": ["leg"]}`. For each leg that has any, it lists those parts in the order `door`, `leg`, `uplock`, `downlock`. A part is at its jam if it's exactly at `at`, or the jam has no `at`, whether or not anything pushes it. |
 
-A refusal changes nothing. It has `"ok": false`, a `detail` in words, and one of these as its `error`:
-- `bad_request`: the JSON is malformed, or a field is unknown or out of range.
+A refusal changes nothing. It has `"ok": false`, a `detail` in words, and the first of these that applies as its `error`:
+- `bad_request`: the JSON is malformed, a field is unknown or out of range, or `copy_from` is the request's own `rig` or comes with `"reset": true`.
 - `stale`: the `seq` isn't above the rig's last, which is given as `last_seq`.
+- `unknown_rig`: no rig has the name in `copy_from`.
 - `full`: there are 10,000 rigs, all used within the hour. Any that were idle for longer would have been dropped to make room.
 
-A refusal also has your `rig` and `seq`, so you can match it to its request. A `bad_request` comes before the other two, and has whichever of those fields it can read:
+A refusal also has your `rig` and `seq`, so you can match it to its request. A `bad_request` has whichever of those fields it can read:
 - Each is there if it would be valid in an accepted request, whatever else is wrong. Only the object's own fields count, and not those nested in it.
 - One that's missing or invalid is left out. So is one that appears twice, even with the same value.
 - Both are left out if the datagram isn't one well-formed JSON object in UTF-8.
 
-**A lost rig comes back looking healthy.** If your rig was dropped, or the server restarted, your next request gets `ok` and a parked aircraft, which shows three greens and no faults. Its last `seq` is gone too, so a retry runs again. You can tell by `time_ms`, which starts again from 0, and so falls short of the time that you've run since your last reset.
+**A lost rig comes back looking healthy.** If your rig was dropped, or the server restarted, your next request gets `ok` and a parked aircraft, which shows three greens and no faults. Its last `seq` is gone too, so a retry runs again. You can tell by `time_ms`, which starts again from 0, and so falls short of the time that you've run since your last reset, counting any that came with a copy.
 
 ## The aircraft
 Each bay opens its door, releases one lock, moves its leg, engages the other lock and closes its door. That takes about 16 seconds. The pump moves 250 mL/s from a 7.5 L reservoir into a 500 mL reserve, which is at 3,000 psi when it's full. The three legs want 525 mL/s, so the pressure sags and they all slow down. Below 1,200 psi, a main leg can't be lifted.
@@ -112,12 +138,19 @@ A jam never wears off, and setting or clearing one moves nothing by itself.
 - No step is skipped. A door that's held short of fully open keeps its leg where it is, and a lock that's held half way is neither engaged nor released.
 - The sequencer and the cockpit learn of a jam only through the sensors. A leg that isn't locked doesn't collapse under weight.
 
+## Copies
+`copy_from` gives this rig the other's parts, fluid, settings, faults and clock, as they are now. The request's own settings and `run_ms` then apply. It acts once, and after that the two rigs are independent.
+- This rig may be new or in use. The aircraft that it had is gone, so one name can serve for try after try.
+- The original's `seq` doesn't come along, so requests to a copy under a new name can be numbered from 1.
+- **A name that's in use keeps its own last `seq`,** as it does through a reset, so that a late datagram from one try can't move the next. If you number your requests, go on counting from try to try, or give each try a new name.
+- Being copied doesn't count as use, so it doesn't keep the original from being dropped as idle. A copy under a new name needs room like any new rig, and succeeds even if its original is dropped to make that room.
+
 ## What's proved
 These hold for any requests and any faults.
 
 **The gear**
-- With weight on any wheel, with the lever down, in a gravity drop or below 100 knots, no downlock loosens, no leg rises and no uplock engages, in any millisecond of a run. The weight may come from this request, an earlier one, a reset or a new rig.
-- In every millisecond, a leg moves only while its door is fully open, and the door stays fully open until the leg is locked. A reset replaces the aircraft, and doesn't count as movement.
+- With weight on any wheel, with the lever down, in a gravity drop or below 100 knots, no downlock loosens, no leg rises and no uplock engages, in any millisecond of a run. The weight may come from this request, an earlier one, a reset, a copy or a new rig.
+- In every millisecond, a leg moves only while its door is fully open, and the door stays fully open until the leg is locked. A reset or a copy replaces the aircraft, and doesn't count as movement.
 - In every millisecond, no part moves against its jam or through it, unless the gravity handle is stowed and that millisecond began with at least the jam's `psi`.
 - At 210 knots or less, after 13.5 seconds of gravity drop in one run or in several, every leg is locked down that no jam of its own stands in the way of.
 
@@ -132,16 +165,18 @@ These hold for any requests and any faults.
 - If either of a leg's downlock sensors works, it shows as locked down only if it is. If it isn't, there's a `gear_unsafe` warning with the lever down, and `gear_not_down` below 140 knots.
 
 **Requests**
-- A setting that's left out stays as it was, unless the request resets the rig, and one that's given is replaced whole.
-- A request is carried out unless it's a repeat, its `seq` is stale, or it names a new rig when there are 10,000 and none has been idle for an hour. A refusal changes nothing, and its `last_seq` is the rig's last.
-- A `stale` or `full` reply has exactly its request's `rig` and `seq`.
+- A setting that's left out stays as it was, unless the request resets the rig or makes it a copy, and one that's given is replaced whole.
+- A copy starts from its original's whole aircraft, even if the original is dropped to make room. Given the same settings and time, it ends up exactly as the original would.
+- A rig's last `seq` changes only by a numbered request to that rig, for as long as the server keeps it. So a copy neither takes its original's nor loses its own.
+- A request is carried out unless it's a repeat, its `seq` is stale, it copies a rig that doesn't exist, or it names a new rig when there are 10,000 and none has been idle for an hour. The first of those decides. A refusal changes nothing, and its `last_seq` is the rig's last.
+- A `stale`, `unknown_rig` or `full` reply has exactly its request's `rig` and `seq`.
 - A `bad_request` never reaches the rigs, so it makes none, moves none and uses up no `seq`. Which `rig` and `seq` it names is only tested.
 - One datagram changes the rigs once at most.
 - The rig that's reported is the one that's kept for the next request.
 - A numbered request that arrives twice, or late, doesn't move its rig, for as long as the server keeps that rig.
-- A request never moves another rig. It drops one only to make room, and only if that rig has been idle for an hour.
+- A request never moves another rig or counts as using it, even one that it copies. It drops one only to make room, and only if that rig has been idle for an hour.
 
-**Where the proofs stop.** They begin with a request that has been read from its JSON, and end with the state that's written into the reply, or the text of a `stale` or `full` refusal. They rely on Stet's `shared_state` to commit each change once, in turn. The ranges of a request's fields are checked at run time, as it arrives.
+**Where the proofs stop.** They begin with a request that has been read from its JSON, and end with the state that's written into the reply, or the text of a `stale`, `unknown_rig` or `full` refusal. They rely on Stet's `shared_state` to commit each change once, in turn. The ranges of a request's fields are checked at run time, as it arrives, and so is that a copy names another rig and has no reset.
 
 **Only tested:**
 - what the sequencer commands, and so when a valve is open, the inhibit above 270 knots, and that healthy gear ends up where the lever does
