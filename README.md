@@ -146,45 +146,47 @@ A jam never wears off, and setting or clearing one moves nothing by itself.
 - Being copied doesn't count as use, so it doesn't keep the original from being dropped as idle. A copy under a new name needs room like any new rig, and succeeds even if its original is dropped to make that room.
 
 ## What's proved
-These hold for any requests and any faults.
+These hold for any requests and any faults, and in every millisecond of a run. A reset or a copy replaces the aircraft, which doesn't count as moving its parts or its fluid.
 
 **The gear**
-- With weight on any wheel, with the lever down, in a gravity drop or below 100 knots, no downlock loosens, no leg rises and no uplock engages, in any millisecond of a run. The weight may come from this request, an earlier one, a reset, a copy or a new rig.
-- In every millisecond, a leg moves only while its door is fully open, and the door stays fully open until the leg is locked. A reset or a copy replaces the aircraft, and doesn't count as movement.
-- In every millisecond, no part moves against its jam or through it, unless the gravity handle is stowed and that millisecond began with at least the jam's `psi`.
-- At 210 knots or less, after 13.5 seconds of gravity drop in one run or in several, every leg is locked down that no jam of its own stands in the way of.
+- The gear never retracts with weight on any wheel, with the lever down, in a gravity drop, or below 100 knots: no downlock loosens, no leg rises and no uplock engages. It doesn't matter which request put the weight there.
+- A leg moves only while its door is fully open, and the door stays fully open until the leg is locked.
+- No part moves against its jam or through it, unless the gravity handle is stowed and that millisecond began with at least the jam's `psi`.
+- At 210 knots or less, after 13.5 seconds of gravity drop in one run or in several, every leg is locked down, unless a jam of its own stands in its way.
 
 **The fluid**
-- Fluid is never created, and is lost only through a leak, no faster than the leak's rating. A bay's leak spills only while its own valve is open, and never during a gravity drop. A leak under pressure always spills something.
-- The reserve and 250 mL/s from a working pump cover all that a run spills, and all that its parts move, other than by gravity.
+- Fluid is never created, and is lost only through a leak, no faster than the leak's rating. A bay's leak spills only while its own valve is open, and never during a gravity drop. While any leak is under pressure, some fluid spills.
+- Parts never move further than the fluid allows, except by gravity. That fluid is the reserve, plus 250 mL/s from a working pump, less what's spilled.
 
 **What a caller is told**
 - Each leg's `truth` is where its own parts are, and each sensor reads its own part, or what it's stuck at.
 - `jammed` lists a part exactly when it's at its jam.
 - A leg shows as locked down exactly when both of its downlock sensors say so and its uplock sensor is off. The other lamps follow the lock sensors exactly too.
-- If either of a leg's downlock sensors works, it shows as locked down only if it is. If it isn't, there's a `gear_unsafe` warning with the lever down, and `gear_not_down` below 140 knots.
+- While either of its downlock sensors works, a leg that isn't locked down never shows as locked down. It also raises `gear_unsafe` with the lever down, and `gear_not_down` below 140 knots.
 
 **Requests**
-- A setting that's left out stays as it was, unless the request resets the rig or makes it a copy, and one that's given is replaced whole.
+- A setting that's given is replaced whole. One that's left out stays as it was, unless the request resets the rig or makes it a copy.
 - A copy starts from its original's whole aircraft, even if the original is dropped to make room. Given the same settings and time, it ends up exactly as the original would.
-- A rig's last `seq` changes only by a numbered request to that rig, for as long as the server keeps it. So a copy neither takes its original's nor loses its own.
-- A request is carried out unless it's a repeat, its `seq` is stale, it copies a rig that doesn't exist, or it names a new rig when there are 10,000 and none has been idle for an hour. The first of those decides. A refusal changes nothing, and its `last_seq` is the rig's last.
-- A `stale`, `unknown_rig` or `full` reply has exactly its request's `rig` and `seq`.
-- A `bad_request` never reaches the rigs, so it makes none, moves none and uses up no `seq`. Which `rig` and `seq` it names is only tested.
+- A request is carried out unless it's a repeat, its `seq` is stale, it copies a rig that doesn't exist, or it names a new rig when there are 10,000 and none has been idle for an hour. If several apply, the first decides.
+- A refusal of any kind changes nothing: it makes no rig, moves none and uses up no `seq`.
+- A `stale`, `unknown_rig` or `full` reply has exactly its request's `rig` and `seq`. The right `error` and `last_seq` are chosen for it, but writing those into the reply is only tested.
 - One datagram changes the rigs once at most.
 - The rig that's reported is the one that's kept for the next request.
-- A numbered request that arrives twice, or late, doesn't move its rig, for as long as the server keeps that rig.
-- A request never moves another rig or counts as using it, even one that it copies. It drops one only to make room, and only if that rig has been idle for an hour.
+- For as long as the server keeps a rig, a numbered request that arrives twice, or late, doesn't move it. Its last `seq` changes only by a numbered request to it, so a copy neither takes its original's nor loses its own.
+- A request never moves another rig or counts as using it, even one that it copies.
+- Rigs are dropped only when a new one needs room, and only if they've been idle for an hour. One new rig may drop many.
 
-**Where the proofs stop.** They begin with a request that has been read from its JSON, and end with the state that's written into the reply, or the text of a `stale`, `unknown_rig` or `full` refusal. They rely on Stet's `shared_state` to commit each change once, in turn. The ranges of a request's fields are checked at run time, as it arrives, and so is that a copy names another rig and has no reset.
+**Where the proofs stop.** They begin once a request has been read from its JSON, and end before its reply is written, apart from the `rig` and `seq` of a `stale`, `unknown_rig` or `full` refusal. They rely on Stet's `shared_state` to commit each change once, in turn. Each request is checked as it arrives, to see that its fields are in range, and that a copy names another rig and has no reset.
 
 **Only tested:**
 - what the sequencer commands, and so when a valve is open, the inhibit above 270 knots, and that healthy gear ends up where the lever does
-- the timings, the slowing, the stall pressures, the exact amount that a leak spills, and that the airflow holds a dropped leg above 210 knots
-- that a part gets as far as its jam and takes no fluid while it's held, that the hydraulics move it freely otherwise, and that a stiff one moves just when its `psi` is left after its bay's leak and the bays before it
+- how much pressure the reserve gives, which is what a jam's `psi` is compared with
+- the timings, the slowing, the stall pressures, how much each leak spills, and that the airflow holds a dropped leg above 210 knots
+- that the hydraulics move a part freely as far as its jam, and that it takes no fluid while it's held
+- that a stiff part moves exactly when it gets its `psi`, once its bay's leak and the bays before it have taken their fluid
 - the order of `jammed`, and that it leaves out what's empty
 - the gauges, `lever_inhibit`, the other warnings, and that no warning is raised without cause
-- that the rest of a new or reset rig is as described, beyond its weight and its locked legs
-- that the server applies each request to the rigs that it keeps, and not to a copy, and tells idle rigs by its own clock
+- the state of a new or reset rig, other than that it has weight on its wheels and its legs locked down
+- that the server keeps one set of rigs from each request to the next, and tells idle rigs by its own clock
 - that a `bad_request` names each valid `rig` and `seq` that was sent once, and never one that wasn't sent
-- reading requests (which includes rounding a jam's `at`), writing the rest of each reply, which datagrams get no reply, callers that act at once, and the socket
+- reading requests (which includes rounding a jam's `at`), writing replies, which datagrams get no reply, callers that act at once, and the socket
