@@ -1,8 +1,5 @@
 # Notes
 
-## Open question
-**Should a copy clear the last `seq` of the rig that it replaces?** The ticket for `copy_from` says that a copy starts afresh, so that a script can number its requests from 1. On a name that has already taken numbered requests, that clashes with rule 6: the server can't tell the new try's `seq` 1 from a late or doubled one of the last try, which would then move the new aircraft. So rule 6 is kept, and such a rig keeps its own last `seq`, as it does through a reset. Any other copy can be numbered from 1. To allow that everywhere, either rule 6 has to end at a copy, or requests have to say which try they belong to.
-
 ## Rules that must always hold
 1. The gear never retracts with weight on the wheels: no leg unlocks from down, rises or locks up.
 2. A leg never moves through a door that isn't fully open, and a door never closes on a leg.
