@@ -604,3 +604,61 @@ test "callers that copy each other's rigs at once each get their own turn" {
     expect clocks == ["21", "23"] or clocks == ["13", "12"]
   })
 }
+
+// Lists what an `ok` reply has besides its usual fields, as in "created=true".
+fn remarks(reply: Str) -> Text {
+  expect field(reply, "ok") == "true"
+  json.parse(reply)
+    .root()
+    .entries()
+    .filter(member => member.name is not ("ok" | "rig" | "seq" | "state"))
+    .map(member => "{member.name}={member.value.json()}")
+    .join(" ")
+}
+
+test "a rig that was lost before it ran doesn't pass for the one that was set up" {
+  is_lost = each(false, true)
+  with_server(() => {
+    set_up = send(`{"rig":"f","seq":1,"jams":{"left":{"leg":{"at":0.6,"toward":1}}}}`)
+    if is_lost {
+      kill()
+      start(["--port", "8090"])
+    }
+
+    up = send(`{"rig":"f","seq":2,"weight_on":[],"airspeed":180,"lever":"up","run_ms":20000}`)
+    down = send(`{"rig":"f","seq":3,"lever":"down","run_ms":20000}`)
+    expect field(down, "state.time_ms") == "40000"
+    if is_lost {
+      expect remarks(up) == "created=true" and lamps(down) == "locked_down locked_down locked_down"
+    } else {
+      expect remarks(up) == "" and field(down, "state.truth.left.leg") == "0.6"
+    }
+
+    expect remarks(set_up) == "created=true" and remarks(down) == ""
+  })
+}
+
+test "a look, a copy or a reset says created only under a new name" {
+  with_server(() => {
+    copying = `{"rig":"b","copy_from":"a"}`
+    expect field(send(copying), "error") == `"unknown_rig"`
+    for request in [`{"rig":"a"}`, copying] {
+      expect remarks(send(request)) == "created=true"
+      expect remarks(send(request)) == ""
+    }
+
+    expect remarks(send(`{"rig":"b","reset":true}`)) == ""
+    expect remarks(send(`{"rig":"c","reset":true}`)) == "created=true"
+  })
+}
+
+test "a rig that was dropped says created when it comes back" with Shared = lab.new() {
+  for i in 0..10_000 { _ = reply_to("\{\"rig\":\"{i}\",\"seq\":1}") }
+  _ = tasks.sleep(1h)
+  expect remarks(reply_to(`{"rig":"0"}`)) == ""
+  expect remarks(reply_to(`{"rig":"new","copy_from":"1"}`)) == "created=true"
+  expect remarks(reply_to(`{"rig":"0"}`)) == ""
+  for request in [`{"rig":"1"}`, `{"rig":"2","seq":1}`, `{"rig":"3","seq":5}`] {
+    expect remarks(reply_to(request)) == "created=true"
+  }
+}
