@@ -12,6 +12,7 @@
 9. A refused request changes nothing: it makes no rig, moves none and uses up no `seq`.
 10. A part never moves against its jam or through it, unless the hydraulics drive it with the jam's `psi`.
 11. A copied aircraft behaves exactly as its original would, given the same settings and time.
+12. An `ok` reply says `created` exactly when its request made the rig, however often it's retried.
 
 ## Other rules
 - Time passes only by `run_ms`. A caller that wants real time sends its frame's length with each frame.
@@ -31,6 +32,6 @@
 - Mending a leak doesn't bring back the fluid. Only replacing the aircraft does, by a reset or a copy.
 - A reset or a copy keeps the rig's own last `seq`, so that a late datagram can't reach the new aircraft. A caller that restarts goes on from `last_seq`, or picks a new name.
 - A copy's `seq` is checked before its original is looked up. So a late one is `stale`, and a retry is `ok` and copies nothing, even if the original has gone.
-- A rig that was dropped, or lost in a restart, comes back parked with `ok`, its clock at 0 and no last `seq`. So a retry from before then runs again, which is the limit in rule 6.
+- A rig that was dropped, or lost in a restart, comes back parked with `ok` and `created`, its clock at 0 and no last `seq`. So a retry from before then runs again, which is the limit in rule 6.
 - A `bad_request` carries each of `rig` and `seq` that's valid, if the datagram is one well-formed JSON object that has that field just once. Half a surrogate pair, a repeated name or deep nesting in another field doesn't make the object malformed, but bytes that aren't UTF-8 do.
 - A datagram gets no reply if it's too long, doesn't begin as a JSON object, or begins as the server's replies do.

@@ -90,7 +90,13 @@ A request is one JSON object in a datagram of up to 8,192 bytes. Only `rig` is r
 | `run_ms` | How long to simulate once the settings are applied, up to 60,000. **Time passes only when you ask,** so every run repeats exactly. |
 
 ## Replies
-A reply is `{"ok": true, "rig": …, "seq": …, "state": …}`, with `seq` only if you sent one. The state has:
+A reply is `{"ok": true, "rig": …, "seq": …, "state": …}`, with `seq` only if you sent one. These stand beside `seq`, and say what became of your request. Each is left out where it doesn't apply, and no refusal has any.
+
+| Field | Meaning |
+|-|-|
+| `created` | `true` if the request made the rig, because no rig had that name. That includes a copy under a new name, and a rig that had been lost. Resetting or copying over a rig that exists doesn't count. |
+
+The state has:
 
 | Field | Meaning |
 |-|-|
@@ -114,7 +120,7 @@ A refusal also has your `rig` and `seq`, so you can match it to its request. A `
 - One that's missing or invalid is left out. So is one that appears twice, even with the same value.
 - Both are left out if the datagram isn't one well-formed JSON object in UTF-8.
 
-**A lost rig comes back looking healthy.** If your rig was dropped, or the server restarted, your next request gets `ok` and a parked aircraft, which shows three greens and no faults. Its last `seq` is gone too, so a retry runs again. You can tell by `time_ms`, which starts again from 0, and so falls short of the time that you've run since your last reset, counting any that came with a copy.
+**A lost rig comes back looking healthy.** If your rig was dropped, or the server restarted, your next request gets `ok` and a parked aircraft, which shows three greens and no faults. Its last `seq` is gone too, so a retry runs again. You can tell by `created`, so check it in every reply. Only the request that brings the rig back gets it, even if that's just a look, or another caller's. So `created` is missed if the reply to an unnumbered request is lost.
 
 ## The aircraft
 Each bay opens its door, releases one lock, moves its leg, engages the other lock and closes its door. That takes about 16 seconds. The pump moves 250 mL/s from a 7.5 L reservoir into a 500 mL reserve, which is at 3,000 psi when it's full. The three legs want 525 mL/s, so the pressure sags and they all slow down. Below 1,200 psi, a main leg can't be lifted.

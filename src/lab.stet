@@ -1,6 +1,6 @@
 // The rigs that the server holds, by name.
 import shared_state { SharedState, Table, Visitor }
-import ./protocol { Refusal, Request, Seq }
+import ./protocol { Receipt, Refusal, Request, Seq }
 import ./rig { Rig, none_retracted }
 
 const max_rigs = 10_000
@@ -9,7 +9,12 @@ const abandoned_after = 1h
 pub shared port Shared = SharedState<Lab>
 
 // A rig, and what the server remembers about its callers.
-type Bench { rig: Rig = Rig(), last_numbered: Request? = none, last_used: MonotonicTime }
+type Bench {
+  rig: Rig = Rig(),
+  last_numbered: Request? = none,
+  last_receipt: Receipt = Receipt { made_rig: false },  // what `last_numbered` was first told
+  last_used: MonotonicTime,
+}
 
 // Whether the rig has carried out a request with this number or a later one.
 spec fn Bench.has_reached(self, seq: Int) -> Bool {
@@ -26,19 +31,21 @@ spec fn Bench.is_stale(self, request: Request) -> Bool {
 
 spec fn Bench.is_idle(self, now: MonotonicTime) -> Bool { now - @last_used >= 1h }
 
-// Records a request's number, and returns whether to carry it out. A repeat of the last numbered
-// request succeeds without running again, so that a caller can retry when a reply is lost.
-fn Bench.admit(edit self, request: Request) -> Bool fails Refusal {
+// Records a request's number, and returns its receipt. A repeat of the last numbered request
+// succeeds without running again, so that a caller can retry when a reply is lost.
+fn Bench.admit(edit self, request: Request, is_new: Bool) -> Receipt fails Refusal {
   claim if (old self).is_stale(request) { fails :stale(_) } else { succeeds }
-  claim if succeeds { result == not (old self).is_repeat(request) }
+  claim if succeeds { result.is_repeat == (old self).is_repeat(request) }
 
+  receipt = Receipt { made_rig: is_new }
   if request.seq is some(seq) {
-    if @last_numbered == request { return false }
+    if @last_numbered == request { return Receipt { ..@last_receipt, is_repeat: true } }
     if @last_numbered?.seq is some(last_seq) and seq <= last_seq { fail :stale(last_seq) }
     @last_numbered = request
+    @last_receipt = receipt
   }
 
-  true
+  receipt
 }
 
 pub type Lab { benches: Table<Text, Bench> = Table() }
@@ -104,27 +111,45 @@ fn Lab.make_room(edit self, now: MonotonicTime) fails Refusal {
   }
 }
 
-// Carries out a request, on a new rig if its name is new, and returns the rig as it then stands.
-pub fn Lab.handle(edit self, request: Request, now: MonotonicTime) -> Rig fails Refusal {
+// A rig as a request left it, and what became of that request.
+pub data Outcome { rig: Rig, receipt: Receipt }
+
+// Carries out a request, on a new rig if its name is new.
+pub fn Lab.handle(edit self, request: Request, now: MonotonicTime) -> Outcome fails Refusal {
   spec found = (old self).bench_for(request.rig, now)
   spec start = if found.is_repeat(request) { found.rig } else { (old self).aircraft_for(request) }
 
   // The rig that's returned is the one that's kept, so the next request starts from it.
   claim if succeeds {
     @benches.get(request.rig) is some(after)
-      and identical(after.rig, result)
+      and identical(after.rig, result.rig)
       and after.last_used == now
   }
 
   // The gear never retracts with weight on the wheels, whichever request put it there.
-  claim if succeeds and request.is_on_ground(start) { none_retracted(start.bays, result.bays) }
+  claim if succeeds and request.is_on_ground(start) { none_retracted(start.bays, result.rig.bays) }
 
   // Any request but a repeat is carried out, within the rules on doors, fluid and the gravity drop.
   claim if succeeds {
     if found.is_repeat(request) {
-      identical(result, found.rig)
+      identical(result.rig, found.rig)
     } else {
-      request.leads(start, result)
+      request.leads(start, result.rig)
+    }
+  }
+
+  // A request that's carried out is told whether it made its rig.
+  claim if succeeds and not found.is_repeat(request) {
+    result.receipt.made_rig == not (old @benches).has(request.rig)
+  }
+
+  // A numbered request's receipt is kept until the next one, and each repeat of it gets the same.
+  claim if succeeds {
+    kept = @bench_for(request.rig, now).last_receipt
+    if found.is_repeat(request) {
+      kept == found.last_receipt and result.receipt == Receipt { ..kept, is_repeat: true }
+    } else {
+      kept == if request.seq is none { found.last_receipt } else { result.receipt }
     }
   }
 
@@ -179,8 +204,10 @@ pub fn Lab.handle(edit self, request: Request, now: MonotonicTime) -> Rig fails 
     }
   }
 
+  is_new = not @benches.has(request.rig)
   var bench = @benches.get(request.rig) else Bench { last_used: now }
-  if bench.admit(request) {
+  receipt = bench.admit(request, is_new)
+  if not receipt.is_repeat {
     // The original is read first, since making room may drop it. Only the aircraft is replaced: the
     // bench keeps its own last number, so that a late request can't move the copy.
     if request.copy_from is some(name) {
@@ -188,11 +215,11 @@ pub fn Lab.handle(edit self, request: Request, now: MonotonicTime) -> Rig fails 
       bench.rig = original.rig
     }
 
-    if not @benches.has(request.rig) and @benches.size() >= max_rigs { @make_room(now) }
+    if is_new and @benches.size() >= max_rigs { @make_room(now) }
     request.apply_to(edit bench.rig)
   }
 
   bench.last_used = now
   @benches.put(request.rig, bench)
-  bench.rig
+  Outcome { rig: bench.rig, receipt }
 }

@@ -4,11 +4,11 @@ test "a full lab makes room only by dropping abandoned rigs" {
   for i in 0..max_rigs { _ = lab.handle(Request { rig: "rig-{i}", run_ms: 1 }, start) }
 
   expect lab.handle(Request { rig: "new" }, start + 59m) fails :full
-  expect lab.handle(Request { rig: "rig-0" }, start + 59m).time_ms == 1
+  expect lab.handle(Request { rig: "rig-0" }, start + 59m).rig.time_ms == 1
 
-  expect lab.handle(Request { rig: "new" }, start + 1h).time_ms == 0
-  expect lab.handle(Request { rig: "rig-0" }, start + 1h).time_ms == 1
-  expect lab.handle(Request { rig: "rig-1" }, start + 1h).time_ms == 0
+  expect lab.handle(Request { rig: "new" }, start + 1h).rig.time_ms == 0
+  expect lab.handle(Request { rig: "rig-0" }, start + 1h).rig.time_ms == 1
+  expect lab.handle(Request { rig: "rig-1" }, start + 1h).rig.time_ms == 0
 }
 
 test "one idle rig is enough to make room, and its numbers go with it" {
@@ -17,9 +17,9 @@ test "one idle rig is enough to make room, and its numbers go with it" {
   _ = lab.handle(Request { rig: "idle", seq: 9 }, start)
   for i in 1..max_rigs { _ = lab.handle(Request { rig: "rig-{i}" }, start + 1m) }
 
-  expect lab.handle(Request { rig: "new" }, start + 1h) == Rig()
+  expect lab.handle(Request { rig: "new" }, start + 1h).rig == Rig()
   expect lab.handle(Request { rig: "idle", seq: 1 }, start + 1h) fails :full
-  expect lab.handle(Request { rig: "idle", seq: 1 }, start + 2h) == Rig()
+  expect lab.handle(Request { rig: "idle", seq: 1 }, start + 2h).rig == Rig()
 }
 
 test "an idle rig is kept for as long as there's room" {
@@ -27,7 +27,7 @@ test "an idle rig is kept for as long as there's room" {
   var lab = Lab {}
   _ = lab.handle(Request { rig: "idle", run_ms: 1 }, start)
   _ = lab.handle(Request { rig: "new" }, start + 24h)
-  expect lab.handle(Request { rig: "idle" }, start + 24h).time_ms == 1
+  expect lab.handle(Request { rig: "idle" }, start + 24h).rig.time_ms == 1
 }
 
 test "a stale request's settings are ignored, and a repeat doesn't undo a later setting" {
@@ -35,10 +35,10 @@ test "a stale request's settings are ignored, and a repeat doesn't undo a later 
   var lab = Lab {}
   takeoff = Request { rig: "a", seq: 2, weight_on: [], airspeed: 160.0, lever: :up }
   _ = lab.handle(takeoff, now)
-  landed = lab.handle(Request { rig: "a", weight_on: [:left] }, now)
+  landed = lab.handle(Request { rig: "a", weight_on: [:left] }, now).rig
 
   expect lab.handle(Request { ..takeoff, seq: 1, reset: true }, now) fails :stale(2)
-  expect lab.handle(takeoff, now) == landed
+  expect lab.handle(takeoff, now).rig == landed
 }
 
 // A full lab, in which "old" was last used at `start`, and every other rig a minute later.
@@ -56,11 +56,11 @@ test "a new copy needs room, may take its idle original's, and can then be retri
   expect lab.handle(copying, start + 59m) fails :full
 
   // A name that's in use needs no room, and being copied doesn't keep a rig from going idle.
-  expect lab.handle(Request { rig: "rig-1", copy_from: "old" }, start + 59m).time_ms == 7
-  expect lab.handle(copying, start + 1h).time_ms == 8
+  expect lab.handle(Request { rig: "rig-1", copy_from: "old" }, start + 59m).rig.time_ms == 7
+  expect lab.handle(copying, start + 1h).rig.time_ms == 8
   expect lab.handle(Request { rig: "rig-1", copy_from: "old" }, start + 1h) fails :unknown_rig
 
-  expect lab.handle(copying, start + 1h).time_ms == 8
+  expect lab.handle(copying, start + 1h).rig.time_ms == 8
   expect lab.handle(Request { ..copying, seq: 1 }, start + 1h) fails :stale(2)
 }
 
@@ -81,12 +81,12 @@ test "a retried copy doesn't copy again" {
   _ = lab.handle(copying, now)
   _ = lab.handle(Request { rig: "a", run_ms: 100 }, now)
   _ = lab.handle(Request { rig: "b", run_ms: 1000 }, now)
-  expect lab.handle(copying, now).time_ms == 1011
+  expect lab.handle(copying, now).rig.time_ms == 1011
 }
 
 // Sends what a generated request asks of its aircraft to the rig with this name.
 fn Lab.fly(edit self, name: protocol.RigName, request: Request) -> Rig {
-  @handle(Request { ..request, rig: name, seq: none, copy_from: none }, Clock.monotonic())
+  @handle(Request { ..request, rig: name, seq: none, copy_from: none }, Clock.monotonic()).rig
 }
 
 test "a copy and its original fly alike, and neither moves the other" (
@@ -97,7 +97,7 @@ test "a copy and its original fly alike, and neither moves the other" (
   var lab = Lab {}
   var moment = lab.fly("a", past)
   _ = lab.fly("b", replaced)
-  expect lab.handle(Request { rig: "b", copy_from: "a" }, Clock.monotonic()) == moment
+  expect lab.handle(Request { rig: "b", copy_from: "a" }, Clock.monotonic()).rig == moment
 
   for request in future {
     tried = lab.fly("b", request)

@@ -26,13 +26,15 @@ data Options is cli.Cli {
 data Datagram { sender: net.Peer, bytes: List<u8> }
 
 fn reply_to(bytes: [u8]) -> Text {
-  // The lab gets the request as it was read, and the caller hears of the rig that the lab returned.
+  // The lab gets the request as it was read, and the caller hears what the lab returned.
   claim before lab.Lab.handle(_, handled, _) {
     last protocol.parse(bytes) returned parsed and identical(handled, parsed)
   }
 
-  claim before protocol.accepted(_, state) {
-    any lab.Lab.handle(_, _, _) returned kept { identical(state, report.of(kept)) }
+  claim before protocol.accepted(_, receipt, state) {
+    any lab.Lab.handle(_, _, _) returned given {
+      receipt == given.receipt and identical(state, report.of(given.rig))
+    }
   }
 
   // A caller is refused only if its request couldn't be read, or for the reason that the lab gave.
@@ -55,11 +57,11 @@ fn reply_to(bytes: [u8]) -> Text {
 
   request = protocol.parse(bytes) catch reason { return protocol.malformed(bytes, reason) }
   now = Clock.monotonic()
-  rig = shared_state.change(Shared, (state, _) => state.handle(request, now)) catch refusal {
+  outcome = shared_state.change(Shared, (state, _) => state.handle(request, now)) catch refusal {
     return protocol.refused(request, refusal)
   }
 
-  protocol.accepted(request, report.of(rig))
+  protocol.accepted(request, outcome.receipt, report.of(outcome.rig))
 }
 
 fn answer(socket: net.Socket, datagram: Datagram) {

@@ -37,7 +37,7 @@ test "a new rig's reply describes a parked aircraft, and has no other fields" {
     `{"door_open":false,"door_closed":true,"uplock":false,`
       + `"downlock_a":true,"downlock_b":true,"weight":true}`
   )
-  expected = `{"ok":true,"rig":"a","state":{"time_ms":0,`
+  expected = `{"ok":true,"rig":"a","created":true,"state":{"time_ms":0,`
     + `"cockpit":{"lamps":`
     + lamps
     + `,"warnings":[]},"sensors":`
@@ -63,6 +63,7 @@ test "a stuck sensor keeps its reading until it's freed" {
   sensor = each("door_open", "door_closed", "uplock", "downlock_a", "downlock_b", "weight")
   path = "state.sensors.{leg}.{sensor}"
   with_server(() => {
+    _ = send(`{"rig":"a"}`)
     healthy = send(`{"rig":"a"}`)
     wrong = "{field(healthy, path) == "false"}"
     _ = send("\{\"rig\":\"a\",\"stuck\":\{\"{leg}\":\{\"{sensor}\":{wrong}}}}")
@@ -291,7 +292,7 @@ test "a restart parks every rig, and forgets its numbers" {
   })
 }
 
-test "a rig that was lost shows three greens, and its clock gives it away" {
+test "a rig that was lost shows three greens, and says that it was created" {
   with_server(() => {
     _ = send(`{"rig":"a","weight_on":[],"airspeed":160,"lever":"up","run_ms":20000}`)
     expect field(send(`{"rig":"a","pump_failed":true,"run_ms":20}`), "state.time_ms") == "20020"
@@ -299,7 +300,7 @@ test "a rig that was lost shows three greens, and its clock gives it away" {
     start(["--port", "8090"])
 
     reply = send(`{"rig":"a","run_ms":20}`)
-    expect field(reply, "ok") == "true" and field(reply, "state.time_ms") == "20"
+    expect remarks(reply) == "created=true" and field(reply, "state.time_ms") == "20"
     expect field(reply, "state.cockpit.lamps") == for_each_leg(`"locked_down"`)
     expect field(reply, "state.cockpit.warnings") == "[]"
   })
@@ -484,7 +485,8 @@ test "a copy has its original's state, under its own name" {
     moment = reach_bad_moment()
     expect field(moment, "time_ms") == "25000" and field(moment, "hydraulics.psi") == "1651"
     expect field(moment, "truth.left.leg") == "0.237855"
-    expect send(`{"rig":"b","copy_from":"a"}`) == `{"ok":true,"rig":"b","state":` + moment + `}`
+    expect send(`{"rig":"b","copy_from":"a"}`)
+      == `{"ok":true,"rig":"b","created":true,"state":` + moment + `}`
   })
 }
 

@@ -111,7 +111,10 @@ pub fn Request.apply_to(self, edit rig: Rig) {
 
 pub type Refusal = full | stale(last_seq: Seq) | unknown_rig
 
-data Success is Json { ok: Bool = true, rig: RigName, seq: Seq?, state: Report }
+// What became of a request that wasn't refused. A repeat tells of the time that it was carried out.
+pub data Receipt { made_rig: Bool, is_repeat: Bool = false }
+
+data Success is Json { ok: Bool = true, rig: RigName, seq: Seq?, created: Bool?, state: Report }
 
 data Failure is Json {
   ok: Bool = false,
@@ -129,8 +132,21 @@ pub fn deserves_reply(datagram: [u8]) -> Bool {
 
 pub fn parse(datagram: [u8]) -> Request { json.decode_strict<Request>(datagram) }
 
-pub fn accepted(request: Request, state: Report) -> Text {
-  json.encode(Success { rig: request.rig, seq: request.seq, state })
+// A flag that's false is left out of a reply.
+fn flag(is_set: Bool) -> Bool? {
+  if is_set { true } else { none }
+}
+
+pub fn accepted(request: Request, receipt: Receipt, state: Report) -> Text {
+  claim json.try_decode<Success>(result) is some(reply)
+    and reply.created == (if receipt.made_rig { true } else { none })
+
+  json.encode(Success {
+    rig: request.rig,
+    seq: request.seq,
+    created: flag(receipt.made_rig),
+    state,
+  })
 }
 
 pub fn refused(request: Request, refusal: Refusal) -> Text {
