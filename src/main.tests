@@ -665,6 +665,36 @@ test "a rig that was dropped says created when it comes back" with Shared = lab.
   }
 }
 
+const raising_a = `{"rig":"a","weight_on":[],"airspeed":180,"lever":"up","run_ms":20000}`
+
+test "a second try that's taken for a retry says that it didn't run" {
+  copying = `{"rig":"t","copy_from":"a"}`
+  dropping = `{"rig":"t","seq":1,"gravity_drop":true,"run_ms":15000}`
+  with_server(() => {
+    _ = send(raising_a)
+    expect remarks(send(copying)) == "created=true"
+    first = send(dropping)
+    expect remarks(first) == "" and field(first, "state.time_ms") == "35000"
+    expect lamps(first) == "locked_down locked_down locked_down"
+
+    expect remarks(send(copying)) == ""
+    second = send(dropping)
+    expect remarks(second) == "repeat=true" and field(second, "state.time_ms") == "20000"
+    expect lamps(second) == "locked_up locked_up locked_up"
+  })
+}
+
+test "a repeat still says created after an unnumbered request" {
+  copying = `{"rig":"u","seq":1,"copy_from":"a"}`
+  with_server(() => {
+    _ = send(raising_a)
+    expect remarks(send(copying)) == "created=true"
+    expect remarks(send(`{"rig":"u","gravity_drop":true,"run_ms":15000}`)) == ""
+    again = send(copying)
+    expect remarks(again) == "created=true repeat=true" and field(again, "state.time_ms") == "35000"
+  })
+}
+
 // With so few names and numbers, drawn requests often meet, repeat and come late.
 type Name = a | b
 type SmallSeq = Int where 0 <= it <= 6
