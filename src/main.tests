@@ -735,7 +735,7 @@ fn Logbook.enter(edit self, call: Call) -> List<Text>? {
 
   if call.seq is some(seq)
       and earlier.last_where(entry => entry.call.seq is not none) is some(last) {
-    if last.call == call { return last.remarks }
+    if last.call == call { return last.remarks + ["repeat=true"] }
     if last.call.seq is some(last_seq) and seq <= last_seq { return none }
   }
 
