@@ -13,6 +13,7 @@
 10. A part never moves against its jam or through it, unless the hydraulics drive it with the jam's `psi`.
 11. A copied aircraft behaves exactly as its original would, given the same settings and time.
 12. An `ok` reply says `created` exactly when its request made the rig, however often it's retried.
+13. An `ok` reply says `repeat` exactly when its request wasn't carried out this time.
 
 ## Other rules
 - Time passes only by `run_ms`. A caller that wants real time sends its frame's length with each frame.
@@ -31,6 +32,7 @@
 - A jam's `at` has to be from 0 to 1 before it's rounded. Its `toward` and `psi` are written like the other whole numbers, so `1.0` is a `bad_request`. So is a `null` anywhere inside `jams`, though `"jams": null` counts as left out, as for `stuck`.
 - Mending a leak doesn't bring back the fluid. Only replacing the aircraft does, by a reset or a copy.
 - A reset or a copy keeps the rig's own last `seq`, so that a late datagram can't reach the new aircraft. A caller that restarts goes on from `last_seq`, or picks a new name.
+- A repeat is a request that reads the same as the rig's last numbered one, whatever its spacing, the order of its fields or its sender. Unnumbered requests in between don't change that. A different request with the same `seq` is `stale`.
 - A copy's `seq` is checked before its original is looked up. So a late one is `stale`, and a retry is `ok` and copies nothing, even if the original has gone.
 - A rig that was dropped, or lost in a restart, comes back parked with `ok` and `created`, its clock at 0 and no last `seq`. So a retry from before then runs again, which is the limit in rule 6.
 - A `bad_request` carries each of `rig` and `seq` that's valid, if the datagram is one well-formed JSON object that has that field just once. Half a surrogate pair, a repeated name or deep nesting in another field doesn't make the object malformed, but bytes that aren't UTF-8 do.

@@ -76,7 +76,7 @@ A request is one JSON object in a datagram of up to 8,192 bytes. Only `rig` is r
 | Field | Meaning |
 |-|-|
 | `rig` | A name of 1 to 64 bytes. A new name gets a parked aircraft, unless it's a copy. Callers that use the same name share a rig. |
-| `seq` | A number that rises with each request to this rig. Sending the last numbered request again just returns the present state, so it's safe to retry. A request with no `seq` always runs. |
+| `seq` | A number that rises with each request to this rig. Sending the last numbered request again just returns the present state, with `repeat`, so it's safe to retry. A request with no `seq` always runs. |
 | `reset` | `true` first restores a parked aircraft with all its fluid, no faults and its clock at 0. |
 | `copy_from` | Another rig's name. This rig's aircraft is first replaced by a copy of that one's. See [Copies](#copies). |
 | `lever` | `"up"` or `"down"`. It can be reversed at any moment. |
@@ -95,6 +95,7 @@ A reply is `{"ok": true, "rig": …, "seq": …, "state": …}`, with `seq` only
 | Field | Meaning |
 |-|-|
 | `created` | `true` if the request made the rig, because no rig had that name. That includes a copy under a new name, and a rig that had been lost. Resetting or copying over a rig that exists doesn't count. |
+| `repeat` | `true` if the request repeats the rig's last numbered one, and so wasn't carried out this time. The reply also has `created` if the first reply did, since that one may have been lost. |
 
 The state has:
 
@@ -148,7 +149,7 @@ A jam never wears off, and setting or clearing one moves nothing by itself.
 `copy_from` gives this rig the other's parts, fluid, settings, faults and clock, as they are now. The request's own settings and `run_ms` then apply. It acts once, and after that the two rigs are independent.
 - This rig may be new or in use. The aircraft that it had is gone, so one name can serve for try after try.
 - The original's `seq` doesn't come along, so requests to a copy under a new name can be numbered from 1.
-- **A name that's in use keeps its own last `seq`,** as it does through a reset, so that a late datagram from one try can't move the next. If you number your requests, go on counting from try to try, or give each try a new name.
+- **A name that's in use keeps its own last `seq`,** as it does through a reset, so that a late datagram from one try can't move the next. If you number your requests, go on counting from try to try, or give each try a new name. A number that's used again gets `stale` or `repeat`, and doesn't run.
 - Being copied doesn't count as use, so it doesn't keep the original from being dropped as idle. A copy under a new name needs room like any new rig, and succeeds even if its original is dropped to make that room.
 
 ## What's proved

@@ -138,6 +138,9 @@ pub fn Lab.handle(edit self, request: Request, now: MonotonicTime) -> Outcome fa
     }
   }
 
+  // So a request is told that it's a repeat exactly when it isn't carried out.
+  claim if succeeds { result.receipt.is_repeat == found.is_repeat(request) }
+
   // A request that's carried out is told whether it made its rig.
   claim if succeeds and not found.is_repeat(request) {
     result.receipt.made_rig == not (old @benches).has(request.rig)

@@ -131,13 +131,17 @@ test "the gravity handle stays pulled through a caller's frames, until it's stow
   })
 }
 
+fn without_repeat(reply: Str) -> Text { reply.replace(`"repeat":true,`, "") }
+
 test "a numbered request runs once, however often it arrives" {
   with_server(() => {
     replies = simulate(only: [], () => {
       tasks.map_index(3, i => send(`{"rig":"a","seq":0,"run_ms":20}`, caller: "caller-{i}"))
     })
 
-    expect replies.all(reply => reply == replies[0])
+    expect replies.map(reply => remarks(reply)).sorted()
+      == ["created=true", "created=true repeat=true", "created=true repeat=true"]
+    expect replies.all(reply => without_repeat(reply) == without_repeat(replies[0]))
     expect field(replies[0], "seq") == "0" and field(replies[0], "state.time_ms") == "20"
   })
 }
@@ -459,7 +463,8 @@ test "a bad jam uses up no seq, and a good one can be retried" {
     reply = send(good)
     expect field(reply, "ok") == "true" and field(reply, "state.time_ms") == "20000"
     expect jammed(reply) == `{"right":["door","downlock"]}`
-    expect send(good) == reply
+    again = send(good)
+    expect remarks(again) == "repeat=true" and without_repeat(again) == reply
     expect field(send(`{"rig":"j","seq":1,"jams":{}}`), "error") == `"stale"`
   })
 }

@@ -114,7 +114,14 @@ pub type Refusal = full | stale(last_seq: Seq) | unknown_rig
 // What became of a request that wasn't refused. A repeat tells of the time that it was carried out.
 pub data Receipt { made_rig: Bool, is_repeat: Bool = false }
 
-data Success is Json { ok: Bool = true, rig: RigName, seq: Seq?, created: Bool?, state: Report }
+data Success is Json {
+  ok: Bool = true,
+  rig: RigName,
+  seq: Seq?,
+  created: Bool?,
+  repeat: Bool?,
+  state: Report,
+}
 
 data Failure is Json {
   ok: Bool = false,
@@ -140,11 +147,13 @@ fn flag(is_set: Bool) -> Bool? {
 pub fn accepted(request: Request, receipt: Receipt, state: Report) -> Text {
   claim json.try_decode<Success>(result) is some(reply)
     and reply.created == (if receipt.made_rig { true } else { none })
+    and reply.repeat == (if receipt.is_repeat { true } else { none })
 
   json.encode(Success {
     rig: request.rig,
     seq: request.seq,
     created: flag(receipt.made_rig),
+    repeat: flag(receipt.is_repeat),
     state,
   })
 }
