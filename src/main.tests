@@ -700,6 +700,34 @@ test "a repeat still says created after an unnumbered request" {
   })
 }
 
+test "a request that follows a lost one says so, and so does its repeat" {
+  raising = `{"rig":"g","seq":3,"lever":"up","run_ms":20000}`
+  with_server(() => {
+    expect remarks(send(`{"rig":"g","seq":1,"weight_on":[],"airspeed":120}`)) == "created=true"
+    first = send(raising)
+    expect remarks(first) == "skipped=1" and lamps(first) == "locked_up locked_up locked_up"
+    again = send(raising)
+    expect remarks(again) == "repeat=true skipped=1" and field(again, "state.time_ms") == "20000"
+
+    late = send(`{"rig":"g","seq":2,"weight_on":["left"]}`)
+    expect field(late, "error") == `"stale"` and field(late, "last_seq") == "3"
+    expect remarks(send(`{"rig":"g"}`)) == ""
+    expect remarks(send(`{"rig":"g","seq":4}`)) == ""
+  })
+}
+
+test "skipped counts from a rig's own last seq, through refusals and resets" {
+  with_server(() => {
+    expect remarks(send(`{"rig":"h"}`)) == "created=true"
+    expect remarks(send(`{"rig":"h","seq":7}`)) == ""
+    expect field(send(`{"rig":"h","seq":8,"copy_from":"x"}`), "error") == `"unknown_rig"`
+    expect remarks(send(`{"rig":"h","seq":10,"reset":true}`)) == "skipped=2"
+
+    expect remarks(send(`{"rig":"i","seq":0,"copy_from":"h"}`)) == "created=true"
+    expect remarks(send(`{"rig":"i","seq":9223372036854775807}`)) == "skipped=9223372036854775806"
+  })
+}
+
 // With so few names and numbers, drawn requests often meet, repeat and come late.
 type Name = a | b
 type SmallSeq = Int where 0 <= it <= 6
