@@ -769,7 +769,10 @@ fn Logbook.enter(edit self, call: Call) -> List<Text>? {
   if call.seq is some(seq)
       and earlier.last_where(entry => entry.call.seq is not none) is some(last) {
     if last.call == call { return last.remarks + ["repeat=true"] }
-    if last.call.seq is some(last_seq) and seq <= last_seq { return none }
+    last_seq = try last.call.seq
+    if seq <= last_seq { return none }
+    skipped = [0, 1, 2, 3, 4, 5, 6].count(number => last_seq < number < seq)
+    if skipped > 0 { expected.push("skipped={skipped}") }
   }
 
   start_ms = match call.aircraft {
