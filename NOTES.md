@@ -12,7 +12,7 @@
 9. A refused request changes nothing: it makes no rig, moves none and uses up no `seq`.
 10. A part never moves against its jam or through it, unless the hydraulics drive it with the jam's `psi`.
 11. A copied aircraft behaves exactly as its original would, given the same settings and time.
-12. An `ok` reply says `created` exactly when its request made the rig, however often it's retried.
+12. An `ok` reply says `created` exactly when its request made the rig, and `skipped` exactly when it passed over numbers, however often it's retried.
 13. An `ok` reply says `repeat` exactly when its request wasn't carried out this time.
 
 ## Other rules

@@ -95,7 +95,8 @@ A reply is `{"ok": true, "rig": …, "seq": …, "state": …}`, with `seq` only
 | Field | Meaning |
 |-|-|
 | `created` | `true` if the request made the rig, because no rig had that name. That includes a copy under a new name, and a rig that had been lost. Resetting or copying over a rig that exists doesn't count. |
-| `repeat` | `true` if the request repeats the rig's last numbered one, and so wasn't carried out this time. The reply also has `created` if the first reply did, since that one may have been lost. |
+| `repeat` | `true` if the request repeats the rig's last numbered one, and so wasn't carried out this time. The reply also has whichever of `created` and `skipped` the first reply had, since that one may have been lost. |
+| `skipped` | How many numbers lie between the rig's last `seq` and this one, if any do. Those requests were lost, refused or overtaken, and this one ran without them. A rig with no last `seq` has nothing to count from, so `skipped` can't show a loss before a rig's first number. |
 
 The state has:
 

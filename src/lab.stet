@@ -37,10 +37,14 @@ fn Bench.admit(edit self, request: Request, is_new: Bool) -> Receipt fails Refus
   claim if (old self).is_stale(request) { fails :stale(_) } else { succeeds }
   claim if succeeds { result.is_repeat == (old self).is_repeat(request) }
 
-  receipt = Receipt { made_rig: is_new }
+  var receipt = Receipt { made_rig: is_new }
   if request.seq is some(seq) {
     if @last_numbered == request { return Receipt { ..@last_receipt, is_repeat: true } }
-    if @last_numbered?.seq is some(last_seq) and seq <= last_seq { fail :stale(last_seq) }
+    if @last_numbered?.seq is some(last_seq) {
+      if seq <= last_seq { fail :stale(last_seq) }
+      receipt.skipped = seq - last_seq - 1
+    }
+
     @last_numbered = request
     @last_receipt = receipt
   }
@@ -141,9 +145,18 @@ pub fn Lab.handle(edit self, request: Request, now: MonotonicTime) -> Outcome fa
   // So a request is told that it's a repeat exactly when it isn't carried out.
   claim if succeeds { result.receipt.is_repeat == found.is_repeat(request) }
 
-  // A request that's carried out is told whether it made its rig.
+  // A request that's carried out is told whether it made its rig, and how many numbers it passed
+  // over.
   claim if succeeds and not found.is_repeat(request) {
     result.receipt.made_rig == not (old @benches).has(request.rig)
+  }
+
+  claim if succeeds and not found.is_repeat(request) {
+    if found.last_numbered?.seq is some(last_seq) and request.seq is some(seq) {
+      last_seq + result.receipt.skipped + 1 == seq
+    } else {
+      result.receipt.skipped == 0
+    }
   }
 
   // A numbered request's receipt is kept until the next one, and each repeat of it gets the same.

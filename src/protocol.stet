@@ -112,7 +112,7 @@ pub fn Request.apply_to(self, edit rig: Rig) {
 pub type Refusal = full | stale(last_seq: Seq) | unknown_rig
 
 // What became of a request that wasn't refused. A repeat tells of the time that it was carried out.
-pub data Receipt { made_rig: Bool, is_repeat: Bool = false }
+pub data Receipt { made_rig: Bool, skipped: Int = 0, is_repeat: Bool = false }
 
 data Success is Json {
   ok: Bool = true,
@@ -120,6 +120,7 @@ data Success is Json {
   seq: Seq?,
   created: Bool?,
   repeat: Bool?,
+  skipped: Int?,
   state: Report,
 }
 
@@ -148,12 +149,14 @@ pub fn accepted(request: Request, receipt: Receipt, state: Report) -> Text {
   claim json.try_decode<Success>(result) is some(reply)
     and reply.created == (if receipt.made_rig { true } else { none })
     and reply.repeat == (if receipt.is_repeat { true } else { none })
+    and reply.skipped == (if receipt.skipped > 0 { receipt.skipped } else { none })
 
   json.encode(Success {
     rig: request.rig,
     seq: request.seq,
     created: flag(receipt.made_rig),
     repeat: flag(receipt.is_repeat),
+    skipped: if receipt.skipped > 0 { receipt.skipped } else { none },
     state,
   })
 }
