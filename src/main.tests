@@ -256,6 +256,32 @@ test "a rig or seq that appears twice is left out of the reply, and the other st
   })
 }
 
+test "a bare NaN or Infinity is refused like any other bad value" {
+  with_server(() => {
+    for bad in [
+      `{"rig":"n","seq":1,"airspeed":NaN,"run_ms":20}`,
+      `{"airspeed": -Infinity, "rig": "n", "seq": 1}`,
+      `{"rig":"n","seq":1,"jams":{"left":{"leg":{"at":Infinity}}}}`,
+    ] {
+      expect named_in_refusal(bad) == ("n", 1)
+      detail = field(send(bad), "detail")
+      expect not detail.contains("null") and not detail.contains("string")
+    }
+
+    expect named_in_refusal(`{"rig":"n","seq":NaN}`) == ("n", none)
+    expect named_in_refusal(`{"rig":NaN,"seq":1}`) == (none, 1)
+    expect named_in_refusal(`{"rig":"a\":NaN","seq":1,"airspeed":NaN}`) == (`a":NaN`, 1)
+    for ending in [`,"airspeed":nan}`, `NaN}`, `,"airspeed":NaN`] {
+      expect named_in_refusal(`{"rig":"n","seq":1` + ending) == (none, none)
+    }
+
+    for good in [`{"rig":"n","seq":1}`, `{"rig":"NaN"}`] {
+      reply = send(good)
+      expect remarks(reply) == "created=true" and field(reply, "state.time_ms") == "0"
+    }
+  })
+}
+
 test "a bad request takes no room, and isn't told that the lab is full" with Shared = lab.new() {
   for i in 1..10_000 { _ = reply_to("\{\"rig\":\"{i}\"}") }
   bad = `{"rig":"bad","seq":1,"run_ms":-1}`
