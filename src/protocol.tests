@@ -84,6 +84,10 @@ table SampleMember       | written: Str                          | key: Str   | 
   nested                 | `"stuck":{"rig":"c","seq":3,"seq":4}` | "stuck"    | none      | none
   quoted                 | `"note":"\",\"seq\":5,\"rig\":\"d"`   | "note"     | none      | none
   capital_rig            | `"Rig":"e"`                           | "Rig"      | none      | none
+  nan_rig                | `"rig":NaN`                           | "rig"      | none      | none
+  nan_inside_rig         | `"rig":"\":NaN\\"`                    | "rig"      | `":NaN\`  | none
+  infinite_seq           | `"seq":Infinity`                      | "seq"      | none      | none
+  infinite_setting       | `"airspeed": -Infinity`               | "airspeed" | none      | none
 }
 
 test "a reply names each valid rig and seq that was sent once, and no other" {
@@ -125,6 +129,76 @@ test "a value at any depth hides the rig and seq only if it's malformed" {
   expect named_in_reply(start + `"x"` + end) == ("a", 1)
   expect named_in_reply(start + `"\x"` + end) == (none, none)
   expect named_in_reply(concat([start, ['"', 0xff, '"'], end])) == (none, none)
+}
+
+data Spoiled { path: Text, written: Text }
+
+// Every way to put a word in place of this value, or of one inside it.
+fn spoilings(value: json.Node, path: Str, word: Str) -> List<Spoiled> {
+  var all: List<Spoiled> = [Spoiled { path, written: word }]
+  for member in value.as_object() else json.no_members {
+    for inner in spoilings(member.value, "{path}.{member.name}", word) {
+      all.push(Spoiled { ..inner, written: "\{\"{member.name}\":{inner.written}}" })
+    }
+  }
+
+  for item in value.as_list() else json.no_items {
+    all.push(Spoiled { path: "{path}[1]", written: "[{item.json()},{word}]" })
+  }
+
+  all
+}
+
+fn detail_for(datagram: [u8]) -> Text? {
+  _ = parse(datagram) catch reason { return reason.public_message() }
+  none
+}
+
+test "no field takes NaN or Infinity, and the refusal says which field and which request" (
+  request: Request,
+) {
+  word = each("NaN", "Infinity", "-Infinity")
+  doc = json.parse(json.encode(request))
+  for member in doc.root().entries() {
+    others = doc.root()
+      .entries()
+      .filter(other => other.name != member.name)
+      .map(other => "\"{other.name}\":{other.value.json()},")
+      .join("")
+
+    for spoiled in spoilings(member.value, member.name, word) {
+      datagram = "\{{others}\"{member.name}\":{spoiled.written}}"
+      (rig, seq) = named_in_reply(datagram)
+      expect rig == if member.name == "rig" { none } else { request.rig }
+      expect seq == if member.name == "seq" { none } else { request.seq }
+      expect detail_for(datagram) == "\"{spoiled.path}\": can't be NaN or Infinity"
+    }
+  }
+}
+
+test "NaN or Infinity is well-formed just where `true` would be, and gets no advice elsewhere" {
+  word = each("NaN", "-Infinity")
+  before = each(
+    "",
+    " \n",
+    "-",
+    "+",
+    "1",
+    "1e",
+    "1.",
+    "NaN",
+    "[",
+    "[NaN,",
+    `{`,
+    `{"x":`,
+    `"`,
+    `"x"`,
+    "/**/",
+  )
+  after = each("", "\t", "0", ".5", "e1", "x", "NaN", ",", "]", ",]", `}`, `:1}`, `"`, "/**/")
+  start = `{"rig":"a","seq":1,"airspeed":` + before
+  expect named_in_reply(start + word + after + `}`) == named_in_reply(start + "true" + after + `}`)
+  expect detail_for(start + word + after + `}`) is some(detail) and not detail.contains("null")
 }
 
 fn with_jams(jams: Str) -> Text { `{"rig":"a","jams":` + jams + `}` }
