@@ -35,5 +35,6 @@
 - A repeat is a request that reads the same as the rig's last numbered one, whatever its spacing, the order of its fields or its sender. Unnumbered requests in between don't change that. A different request with the same `seq` is `stale`.
 - A copy's `seq` is checked before its original is looked up. So a late one is `stale`, and a retry is `ok` and copies nothing, even if the original has gone.
 - A rig that was dropped, or lost in a restart, comes back parked with `ok` and `created`, its clock at 0 and no last `seq`. So a retry from before then runs again, which is the limit in rule 6.
-- A `bad_request` carries each of `rig` and `seq` that's valid, if the datagram is one well-formed JSON object that has that field just once. Half a surrogate pair, a repeated name or deep nesting in another field doesn't make the object malformed, but bytes that aren't UTF-8 do.
+- A `bad_request` carries each of `rig` and `seq` that's valid, if the datagram is one well-formed JSON object that has that field just once. Half a surrogate pair, a repeated name, deep nesting or a value of `NaN`, `Infinity` or `-Infinity` in another field doesn't make the object malformed, but bytes that aren't UTF-8 do.
+- The `detail` for one of those three values names its field, and says that it "can't be NaN or Infinity", unless another fault is found first.
 - A datagram gets no reply if it's too long, doesn't begin as a JSON object, or begins as the server's replies do.

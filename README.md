@@ -121,6 +121,7 @@ A refusal also has your `rig` and `seq`, so you can match it to its request. A `
 - Each is there if it would be valid in an accepted request, whatever else is wrong. Only the object's own fields count, and not those nested in it.
 - One that's missing or invalid is left out. So is one that appears twice, even with the same value.
 - Both are left out if the datagram isn't one well-formed JSON object in UTF-8.
+- A bare `NaN`, `Infinity` or `-Infinity` that stands where a value belongs, as Python writes them, counts as a value that no field accepts. Other spellings are malformed JSON, and text inside a string is only text.
 
 **A lost rig comes back looking healthy.** If your rig was dropped, or the server restarted, your next request gets `ok` and a parked aircraft, which shows three greens and no faults. Its last `seq` is gone too, so a retry runs again. You can tell by `created`, so check it in every reply. Only the request that brings the rig back gets it, even if that's just a look, or another caller's. So `created` is missed if the reply to an unnumbered request is lost.
 

@@ -3,6 +3,7 @@ import json { Json }
 import ./flight { Flight, Knots, Lever }
 import ./jams { Jams }
 import ./legs { Leg, PerLeg, per_leg }
+import ./non_finite
 import ./report { Report }
 import ./rig {
   Leaks, Rig, RunMs, falls_freely, have_fallen_for, is_loss_explained, is_paid_for, none_retracted,
@@ -138,7 +139,18 @@ pub fn deserves_reply(datagram: [u8]) -> Bool {
   datagram.trim_start().starts_with(`{`) and not datagram.starts_with(`{"ok":`)
 }
 
-pub fn parse(datagram: [u8]) -> Request { json.decode_strict<Request>(datagram) }
+pub fn parse(datagram: [u8]) -> Request {
+  json.decode_strict<Request>(datagram) catch reason {
+    // This second reading can only find a better reason, so a masked request never runs.
+    if reason.cause is :not_json {
+      _ = json.decode_strict<Request>(non_finite.masked(datagram)) catch fault {
+        fail non_finite.unmasked(datagram, fault)
+      }
+    }
+
+    fail reason
+  }
+}
 
 // A flag that's false is left out of a reply.
 fn flag(is_set: Bool) -> Bool? {
@@ -202,7 +214,10 @@ pub fn malformed(datagram: [u8], reason: json.Error) -> Text {
 
   // A repeated name or deep nesting is still well-formed JSON, and mustn't hide the other fields.
   options = json.Options { allow_duplicates: true, keep_deeper_raw: true }
-  doc = json.parse_with(datagram, options) catch _ { return json.encode(failure) }
+  doc = json.parse_with(non_finite.masked(datagram), options) catch _ {
+    return json.encode(failure)
+  }
+
   failure.rig = valid_field<RigName>(doc.root(), "rig")
   failure.seq = valid_field<Seq>(doc.root(), "seq")
   json.encode(failure)

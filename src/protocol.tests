@@ -118,7 +118,7 @@ test "a seq of 2^53 or more may be in quotes, in a bad request as in an accepted
 }
 
 test "malformed JSON names nothing, wherever the fault is" {
-  ending = each("", `,}`, `} x`, `}{}`, `,"airspeed":NaN}`, `,"run_ms":01}`, `,"flaps":1,"x":[}`)
+  ending = each("", `,}`, `} x`, `}{}`, `,"airspeed":nan}`, `,"run_ms":01}`, `,"flaps":1,"x":[}`)
   expect named_in_reply(`{"rig":"a","seq":1` + ending) == (none, none)
 }
 
