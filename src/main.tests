@@ -696,6 +696,20 @@ test "a rig that was dropped says created when it comes back" with Shared = lab.
   }
 }
 
+test "a jam's psi is refused with the range that's accepted" {
+  opening = `{"rig":"k","jams":{"left":{"leg":{"psi":`
+  with_server(() => {
+    for psi in ["3001", "0", "-1"] {
+      reply = json.parse(send(opening + psi + `}}}}`))
+      expect reply.at("error").text() == "bad_request"
+      expect reply.at("detail").text() == `"jams.left.leg.psi": must be 1 to 3000`
+    }
+
+    expect remarks(send(opening + `1}}}}`)) == "created=true"
+    expect remarks(send(opening + `3000}}}}`)) == ""
+  })
+}
+
 const raising_a = `{"rig":"a","weight_on":[],"airspeed":180,"lever":"up","run_ms":20000}`
 
 test "a second try that's taken for a retry says that it didn't run" {
