@@ -201,6 +201,39 @@ test "NaN or Infinity is well-formed just where `true` would be, and gets no adv
   expect detail_for(start + word + after + `}`) is some(detail) and not detail.contains("null")
 }
 
+// A request that gives a number for the field at a path such as "leaks.nose".
+fn with_number(path: Str, number: Int) -> Text {
+  var written = "{number}"
+  for name in reverse path.split('.').list() { written = "\{\"{name}\":{written}}" }
+  `{"rig":"a",` + written[1..]
+}
+
+// Reads the range in "must be 1 to 9" or "must be at least 1".
+fn stated_range(detail: Str) -> (Int, Int)? {
+  range = (try detail.cut_text("must be ").1).replace(".0", "")
+  if range.strip_prefix("at least ") is some(least) { return (try least.to_int(), Int.max_value()) }
+  (low, high) = range.cut_text(" to ")
+  (try low.to_int(), try high?.to_int())
+}
+
+test "a range in a refusal is exactly the range that its field accepts" (drawn: Int) {
+  var paths: List<Text> = ["seq", "run_ms", "leaks.supply"]
+  for leg in Leg.all {
+    paths.push("leaks.{leg.name}")
+    for name in ["at", "toward", "psi"] { paths.push("jams.{leg.name}.door.{name}") }
+  }
+
+  for path in paths {
+    for bad in [-1, 0, drawn, Int.max_value()] {
+      detail = detail_for(with_number(path, bad)) else continue
+      (low, high) = stated_range(detail) else panic("no range is given")
+      for number in [low - 1, low, high, high.saturating_add(1), bad, drawn] {
+        expect (detail_for(with_number(path, number)) is none) == (low <= number <= high)
+      }
+    }
+  }
+}
+
 fn with_jams(jams: Str) -> Text { `{"rig":"a","jams":` + jams + `}` }
 
 test "a jam's position is taken to the nearest millionth" {
