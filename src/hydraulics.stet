@@ -8,7 +8,7 @@ import ./bay { Travel }
 const total_fluid = 8_000_000
 const reserve_capacity = 500_000
 const pump_flow = 250
-const full_psi = 3000
+pub const full_psi = 3000
 
 pub type Volume = Int where 0 <= it <= total_fluid
 pub type Psi = Int where 0 <= it <= full_psi

@@ -2,11 +2,12 @@
 // interlocks hold as they do without it.
 import json { Json }
 import ./bay { Bay, End, Motion, Part, Travel, full_travel }
-import ./hydraulics { Psi }
+import ./hydraulics { Psi, full_psi }
 import ./legs { Leg }
 
-// The pressure that moves a stiff part.
-pub type StiffPsi = Psi where it >= 1
+// The pressure that moves a stiff part. Both limits are in one `where`, since a refusal quotes only
+// the one that failed.
+pub type StiffPsi = Int where 1 <= it <= full_psi
 
 // Without `at` a part is held wherever it is, without `toward` it's held both ways, and without
 // `psi` no pressure is enough.
