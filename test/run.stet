@@ -14,7 +14,7 @@ fn expect_reply(socket: net.Socket, request: Str, wanted: Str) {
 
 fn fill_the_lab(socket: net.Socket) {
   for i in 1..10_000 {
-    expect_reply(socket, "\{\"rig\":\"{i.zero_pad(64)}\"}", `"ok":true`)
+    expect_reply(socket, "\{\"rig\":\"{i.zero_pad(64)}\"}", `"created":true`)
   }
 
   expect_reply(socket, `{"rig":"one too many"}`, `"error":"full"`)
@@ -35,11 +35,20 @@ fn copy_through_the_lab(socket: net.Socket) {
   expect_reply(socket, `{"rig":"one too many","copy_from":"b"}`, `"error":"unknown_rig"`)
 }
 
-// The deepest and the widest objects that fit in a datagram still get their rig and seq back.
+fn skip_the_most_numbers(socket: net.Socket) {
+  expect_reply(socket, `{"rig":"a","seq":0}`, `"seq":0,"state":`)
+  last = `{"rig":"a","seq":9223372036854775807,"run_ms":60000}`.pad_end(8192)
+  expect_reply(socket, last, `807,"skipped":9223372036854775806,"state":`)
+  expect_reply(socket, last, `807,"repeat":true,"skipped":9223372036854775806,"state":`)
+}
+
+// The deepest and the widest objects that fit in a datagram, and the one with the most NaNs, still
+// get their rig and seq back.
 fn send_largest_bad_requests(socket: net.Socket) {
   deepest = `"flaps":` + "[".repeat(4082) + "]".repeat(4082) + ","
   widest = `"":0,`.repeat(1634)
-  for fields in [deepest, widest] {
+  most_nans = `"weight_on":[` + "NaN,".repeat(2038) + "NaN],"
+  for fields in [deepest, widest, most_nans] {
     request = (`{` + fields + `"rig":"a","seq":1}`).pad_end(8192)
     expect_reply(socket, request, `"rig":"a","seq":1,"error":"bad_request"`)
   }
@@ -89,6 +98,7 @@ fn main() {
   send_largest_bad_requests(socket)
   fill_the_lab(socket)
   copy_through_the_lab(socket)
+  skip_the_most_numbers(socket)
 
   if exec.stop(server, :term, 10s) is not :exited(0) { panic("the server didn't stop cleanly") }
 }
