@@ -15,6 +15,8 @@ const mask = "[0]"
 pub fn masked(source: [u8]) -> List<u8> {
   claim result.size == source.size
 
+  if not words.any(word => source.contains(word)) { return source }
+
   var bytes = copy source, is_in_string = false, is_escaped = false
   for at in 0..source.size {
     if is_escaped {
