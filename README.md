@@ -177,6 +177,8 @@ These hold for any requests and any faults, and in every millisecond of a run. A
 - A setting that's given is replaced whole. One that's left out stays as it was, unless the request resets the rig or makes it a copy.
 - A copy starts from its original's whole aircraft, even if the original is dropped to make room. Given the same settings and time, it ends up exactly as the original would.
 - A request is carried out unless it's a repeat, its `seq` is stale, it copies a rig that doesn't exist, or it names a new rig when there are 10,000 and none has been idle for an hour. If several apply, the first decides.
+- An `ok` reply says `repeat` exactly when its request wasn't carried out this time.
+- An `ok` reply says `created` exactly when its request made the rig, and has `skipped`, with the right count, exactly when it passed over numbers. Each repeat has the same `created` and `skipped` as the first reply.
 - A refusal of any kind changes nothing: it makes no rig, moves none and uses up no `seq`.
 - A `stale`, `unknown_rig` or `full` reply has exactly its request's `rig` and `seq`. The right `error` and `last_seq` are chosen for it, but writing those into the reply is only tested.
 - One datagram changes the rigs once at most.
@@ -185,7 +187,7 @@ These hold for any requests and any faults, and in every millisecond of a run. A
 - A request never moves another rig or counts as using it, even one that it copies.
 - Rigs are dropped only when a new one needs room, and only if they've been idle for an hour. One new rig may drop many.
 
-**Where the proofs stop.** They begin once a request has been read from its JSON, and end before its reply is written, apart from the `rig` and `seq` of a `stale`, `unknown_rig` or `full` refusal. They rely on Stet's `shared_state` to commit each change once, in turn. Each request is checked as it arrives, to see that its fields are in range, and that a copy names another rig and has no reset.
+**Where the proofs stop.** They begin once a request has been read from its JSON, and end before its reply is written, apart from `created`, `repeat` and `skipped`, and the `rig` and `seq` of a `stale`, `unknown_rig` or `full` refusal. They rely on Stet's `shared_state` to commit each change once, in turn. Each request is checked as it arrives, to see that its fields are in range, and that a copy names another rig and has no reset.
 
 **Only tested:**
 - what the sequencer commands, and so when a valve is open, the inhibit above 270 knots, and that healthy gear ends up where the lever does
@@ -198,4 +200,6 @@ These hold for any requests and any faults, and in every millisecond of a run. A
 - the state of a new or reset rig, other than that it has weight on its wheels and its legs locked down
 - that the server keeps one set of rigs from each request to the next, and tells idle rigs by its own clock
 - that a `bad_request` names each valid `rig` and `seq` that was sent once, and never one that wasn't sent
+- that a bare `NaN`, `Infinity` or `-Infinity` is refused like any other bad value, and that a range in a `detail` is the one that's accepted
+- that no refusal has `created`, `repeat` or `skipped`
 - reading requests (which includes rounding a jam's `at`), writing replies, which datagrams get no reply, callers that act at once, and the socket
