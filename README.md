@@ -5,7 +5,9 @@ A UDP server that simulates an invented airliner's landing gear, for flight comp
     stet build
     tmp/main --port 9000
 
-It listens on 127.0.0.1 only, trusts its callers not to disturb each other, and keeps its rigs in memory. This flight loses its fluid, and lands by gravity:
+It keeps its rigs in memory, listens on 127.0.0.1 only and trusts its callers not to disturb each other. Any of them can change any rig, hold all 10,000 names, or send long runs so fast that the others' datagrams are lost.
+
+This flight loses its fluid, and lands by gravity:
 
 ```python
 import json, socket
@@ -73,6 +75,8 @@ unlocked unlocked unlocked
 ## Requests
 A request is one JSON object in a datagram of up to 8,192 bytes. Only `rig` is required. A setting that's left out stays as it was, and one that's given is replaced whole, so `"leaks": {}` mends every leak.
 
+A datagram gets no reply if it's too long, doesn't begin as a JSON object, or begins with `{"ok":` as the server's replies do.
+
 | Field | Meaning |
 |-|-|
 | `rig` | A name of 1 to 64 bytes. A new name gets a parked aircraft, unless it's a copy. Callers that use the same name share a rig. |
@@ -87,7 +91,7 @@ A request is one JSON object in a datagram of up to 8,192 bytes. Only `rig` is r
 | `jams` | For any leg, a jam for any of its `door`, `leg`, `uplock` and `downlock`. See [Jams](#jams). |
 | `leaks` | Whole mL/s at full pressure, up to 500,000. A `supply` leak always runs. A `nose`, `left` or `right` leak runs only while that bay is commanded to move. |
 | `pump_failed` | `true` leaves only the reserve. |
-| `run_ms` | How long to simulate once the settings are applied, up to 60,000. **Time passes only when you ask,** so every run repeats exactly. |
+| `run_ms` | How long to simulate once the settings are applied, up to 60,000. **Time passes only when you ask,** so every run repeats exactly. For real time, send your frame's length with each frame. |
 
 ## Replies
 A reply is `{"ok": true, "rig": …, "seq": …, "state": …}`, with `seq` only if you sent one. These stand beside `seq`, and say what became of your request. Each is left out where it doesn't apply, and no refusal has any.
@@ -113,7 +117,7 @@ The state has:
 
 A refusal changes nothing. It has `"ok": false`, a `detail` in words, and the first of these that applies as its `error`:
 - `bad_request`: the JSON is malformed, a field is unknown or out of range, or `copy_from` is the request's own `rig` or comes with `"reset": true`.
-- `stale`: the `seq` isn't above the rig's last, which is given as `last_seq`.
+- `stale`: the `seq` isn't above the rig's last, which is given as `last_seq`. A caller that restarts can go on from there, or pick a new name.
 - `unknown_rig`: no rig has the name in `copy_from`.
 - `full`: there are 10,000 rigs, all used within the hour. Any that were idle for longer would have been dropped to make room.
 
@@ -128,9 +132,9 @@ A refusal also has your `rig` and `seq`, so you can match it to its request. A `
 ## The aircraft
 Each bay opens its door, releases one lock, moves its leg, engages the other lock and closes its door. That takes about 16 seconds. The pump moves 250 mL/s from a 7.5 L reservoir into a 500 mL reserve, which is at 3,000 psi when it's full. The three legs want 525 mL/s, so the pressure sags and they all slow down. Below 1,200 psi, a main leg can't be lifted.
 
-The sequencer goes by the sensors, so a stuck one can strand a leg or leave a door open. The interlocks for the doors and for weight are mechanical, and no sensor fools them.
+The sequencer and the cockpit go by the sensors, so a stuck one can strand a leg or leave a door open. Two downlock sensors that are stuck on show a false green, unless the uplock sensor contradicts them. The interlocks for the doors and for weight are mechanical. They go by where each door really is and by the weight that you sent, so no sensor fools them.
 
-The gravity drop overrides the lever and leaves the doors open. At 210 knots or less, it takes up to 13.5 seconds to lock down every leg that no jam of its own stands in the way of, whatever else has failed. Above 210 knots, the airflow holds the main legs short of their locks.
+The gravity drop overrides the lever, stops the leaks in the bays' lines and leaves the doors open. At 210 knots or less, it takes up to 13.5 seconds to lock down every leg that no jam of its own stands in the way of, whatever else has failed. Above 210 knots, the airflow holds the main legs short of their locks.
 
 ## Jams
     "jams": {"left": {"leg": {"at": 0.6, "toward": 1}}, "nose": {"uplock": {}}}
