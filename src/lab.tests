@@ -1,25 +1,38 @@
+// A full lab. Rig "old" was last used at `start`, with the number 9, and its clock is at 7 ms. The
+// others, from "rig-1" on, were last used `others_after` that, and their clocks are at 1 ms.
+fn full_lab(start: MonotonicTime, others_after: Duration = 1m) -> Lab {
+  var lab = Lab {}
+  _ = lab.handle(Request { rig: "old", seq: 9, run_ms: 7 }, start)
+  for i in 1..max_rigs {
+    _ = lab.handle(Request { rig: "rig-{i}", run_ms: 1 }, start + others_after)
+  }
+
+  lab
+}
+
+// Sends what a generated request asks of its aircraft to the rig with this name.
+fn Lab.fly(edit self, name: protocol.RigName, request: Request) -> Rig {
+  @handle(Request { ..request, rig: name, seq: none, copy_from: none }, Clock.monotonic()).rig
+}
+
 test "a full lab makes room only by dropping abandoned rigs" {
   start = Clock.monotonic()
-  var lab = Lab {}
-  for i in 0..max_rigs { _ = lab.handle(Request { rig: "rig-{i}", run_ms: 1 }, start) }
+  var lab = full_lab(start, others_after: 0s)
 
   expect lab.handle(Request { rig: "new" }, start + 59m) fails :full
-  expect lab.handle(Request { rig: "rig-0" }, start + 59m).rig.time_ms == 1
+  expect lab.handle(Request { rig: "old" }, start + 59m).rig.time_ms == 7
 
   expect lab.handle(Request { rig: "new" }, start + 1h).rig.time_ms == 0
-  expect lab.handle(Request { rig: "rig-0" }, start + 1h).rig.time_ms == 1
+  expect lab.handle(Request { rig: "old" }, start + 1h).rig.time_ms == 7
   expect lab.handle(Request { rig: "rig-1" }, start + 1h).rig.time_ms == 0
 }
 
 test "one idle rig is enough to make room, and its numbers go with it" {
   start = Clock.monotonic()
-  var lab = Lab {}
-  _ = lab.handle(Request { rig: "idle", seq: 9 }, start)
-  for i in 1..max_rigs { _ = lab.handle(Request { rig: "rig-{i}" }, start + 1m) }
-
+  var lab = full_lab(start)
   expect lab.handle(Request { rig: "new" }, start + 1h).rig == Rig()
-  expect lab.handle(Request { rig: "idle", seq: 1 }, start + 1h) fails :full
-  expect lab.handle(Request { rig: "idle", seq: 1 }, start + 2h).rig == Rig()
+  expect lab.handle(Request { rig: "old", seq: 1 }, start + 1h) fails :full
+  expect lab.handle(Request { rig: "old", seq: 1 }, start + 2h).rig == Rig()
 }
 
 test "an idle rig is kept for as long as there's room" {
@@ -39,14 +52,6 @@ test "a stale request's settings are ignored, and a repeat doesn't undo a later 
 
   expect lab.handle(Request { ..takeoff, seq: 1, reset: true }, now) fails :stale(2)
   expect lab.handle(takeoff, now).rig == landed
-}
-
-// A full lab, in which "old" was last used at `start`, and every other rig a minute later.
-fn full_lab(start: MonotonicTime) -> Lab {
-  var lab = Lab {}
-  _ = lab.handle(Request { rig: "old", run_ms: 7 }, start)
-  for i in 1..max_rigs { _ = lab.handle(Request { rig: "rig-{i}" }, start + 1m) }
-  lab
 }
 
 test "a new copy needs room, may take its idle original's, and can then be retried" {
@@ -82,11 +87,6 @@ test "a retried copy doesn't copy again" {
   _ = lab.handle(Request { rig: "a", run_ms: 100 }, now)
   _ = lab.handle(Request { rig: "b", run_ms: 1000 }, now)
   expect lab.handle(copying, now).rig.time_ms == 1011
-}
-
-// Sends what a generated request asks of its aircraft to the rig with this name.
-fn Lab.fly(edit self, name: protocol.RigName, request: Request) -> Rig {
-  @handle(Request { ..request, rig: name, seq: none, copy_from: none }, Clock.monotonic()).rig
 }
 
 test "a copy and its original fly alike, and neither moves the other" (

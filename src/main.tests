@@ -1,23 +1,26 @@
 // These tests run the real main on a simulated network and clock.
 import json
-import server/scenarios { checkpoint, kill, send_sigterm, start, udp_connect_to, write_bytes }
+import server/scenarios { checkpoint, kill, send_sigterm, start }
+import ./scenes/helpers {
+  field, fly, jammed, lamps, named_in_refusal, remarks, send, state, stow, takeoff, warnings,
+  without_repeat,
+}
 
 with scenarios
 
-fn with_server(scenario: fn()) { scenarios.run(main, settings: ["--port", "8090"], scenario) }
+const arguments: List<Text> = ["--port", "8090"]
 
-// Sends a datagram, and returns the reply, which is empty if none came.
-fn send(datagram: [u8], caller: Str = "computer") -> Text {
-  udp_connect_to(caller, 8090)
-  write_bytes(caller, datagram, 1s).bytes().utf8_lossy()
+pub fn with_server(scene: fn()) { scenarios.run(main, settings: arguments, scene) }
+
+pub fn restart() {
+  kill()
+  start(arguments)
 }
 
-// Returns the JSON at a path such as "state.time_ms".
-fn field(reply: Str, path: Str) -> Text {
-  doc = json.parse(reply) catch _ { panic("the reply isn't JSON") }
-  var node = doc.root()
-  for name in path.split('.') { node = node.at(name) }
-  node.json()
+// Makes the rigs "0", "1" and so on, each with the number 1. Tests of a full lab call `reply_to`
+// without a server, since that's quicker for so many rigs.
+fn make_rigs(count: Int) {
+  for i in 0..count { _ = reply_to("\{\"rig\":\"{i}\",\"seq\":1}") }
 }
 
 test "each rig has a clock of its own, which runs only when asked" {
@@ -31,7 +34,7 @@ test "each rig has a clock of its own, which runs only when asked" {
 fn for_each_leg(value: Str) -> Text { "\{\"nose\":{value},\"left\":{value},\"right\":{value}}" }
 
 test "a new rig's reply describes a parked aircraft, and has no other fields" {
-  lamps = for_each_leg(`"locked_down"`)
+  greens = for_each_leg(`"locked_down"`)
   truth = for_each_leg(`{"door":0,"leg":1,"uplock":0,"downlock":1}`)
   sensors = for_each_leg(
     `{"door_open":false,"door_closed":true,"uplock":false,`
@@ -39,7 +42,7 @@ test "a new rig's reply describes a parked aircraft, and has no other fields" {
   )
   expected = `{"ok":true,"rig":"a","created":true,"state":{"time_ms":0,`
     + `"cockpit":{"lamps":`
-    + lamps
+    + greens
     + `,"warnings":[]},"sensors":`
     + sensors
     + `,"hydraulics":{"psi":3000,"reserve_ml":500,"reservoir_ml":7500},"truth":`
@@ -91,7 +94,7 @@ test "weight holds the gear down until a request takes it off" {
 
     // The lever wasn't forgotten.
     flying = send(`{"rig":"a","weight_on":[],"run_ms":20000}`)
-    expect field(flying, "state.cockpit.lamps.right") == `"locked_up"`
+    expect lamps(flying) == "locked_up locked_up locked_up"
   })
 }
 
@@ -104,7 +107,7 @@ test "a burst line and a failed pump show on the gauges" {
 
 test "a flight loses its fluid, and lands by gravity" {
   with_server(() => {
-    up = send(`{"rig":"a","weight_on":[],"airspeed":160.5,"lever":"up","run_ms":20000}`)
+    up = send(takeoff("a", airspeed: 160.5))
     expect field(up, "state.truth.left") == `{"door":0,"leg":0,"uplock":1,"downlock":0}`
 
     _ = send(`{"rig":"a","leaks":{"supply":300},"run_ms":60000}`)
@@ -113,25 +116,22 @@ test "a flight loses its fluid, and lands by gravity" {
 
     down = send(`{"rig":"a","gravity_drop":true,"run_ms":13500}`)
     expect field(down, "state.truth.left") == `{"door":1,"leg":1,"uplock":0,"downlock":1}`
-    expect field(down, "state.cockpit.lamps.left") == `"locked_down"`
+    expect lamps(down) == "locked_down locked_down locked_down"
     expect field(down, "state.cockpit.warnings") == `["doors_open","low_pressure","low_fluid"]`
   })
 }
 
 test "the gravity handle stays pulled through a caller's frames, until it's stowed" {
   with_server(() => {
-    up = send(`{"rig":"a","weight_on":[],"airspeed":210,"lever":"up","run_ms":20000}`)
+    up = send(takeoff("a", airspeed: 210.0))
     _ = send(`{"rig":"a","gravity_drop":true}`, caller: "instructor")
     for _ in 0..8 { _ = send(`{"rig":"a","run_ms":1500}`) }
-    expect field(send(`{"rig":"a","run_ms":1500}`), "state.cockpit.lamps")
-      == `{"nose":"locked_down","left":"locked_down","right":"locked_down"}`
+    expect lamps(send(`{"rig":"a","run_ms":1500}`)) == "locked_down locked_down locked_down"
 
     stowed = send(`{"rig":"a","gravity_drop":false,"run_ms":20000}`)
     expect field(stowed, "state.truth") == field(up, "state.truth")
   })
 }
-
-fn without_repeat(reply: Str) -> Text { reply.replace(`"repeat":true,`, "") }
 
 test "a numbered request runs once, however often it arrives" {
   with_server(() => {
@@ -161,12 +161,12 @@ test "a late request is refused, and so is a different one with the same number"
 
 test "a reset gives a parked aircraft with no faults, but old requests stay stale" {
   with_server(() => {
-    takeoff = `{"rig":"a","seq":1,"weight_on":[],"airspeed":160,"lever":"up","run_ms":5000}`
-    _ = send(takeoff)
+    first = takeoff("a", seq: 1, run_ms: 5000)
+    _ = send(first)
     _ = send(`{"rig":"a","leaks":{"supply":300},"run_ms":1000}`)
     expect field(send(`{"rig":"a","seq":2,"reset":true}`), "state")
       == field(send(`{"rig":"b"}`), "state")
-    expect field(send(takeoff), "error") == `"stale"`
+    expect field(send(first), "error") == `"stale"`
     expect field(send(`{"rig":"a","reset":true,"run_ms":3}`), "state.time_ms") == "3"
   })
 }
@@ -207,18 +207,9 @@ test "a bad request's detail names the field that's at fault" {
   with_server(() => { expect field(send(bad), "detail").contains(path) })
 }
 
-// Sends a datagram that has to be a bad request, and returns the rig and seq that its reply names.
-fn named_in_refusal(datagram: Str) -> (Text?, Int?) {
-  reply = json.parse(send(datagram))
-  expect reply.at("ok").bool() == false and reply.at("error").text() == "bad_request"
-  reply.deny_unknown_names(["ok", "rig", "seq", "error", "detail"])
-  (reply.root().get("rig").map(rig => rig.text()), reply.root().get("seq").map(seq => seq.int()))
-}
-
 test "a bad request's reply names its rig and seq, and uses up neither" {
   with_server(() => {
-    takeoff = `{"rig":"a","seq":1,"weight_on":[],"airspeed":160,"lever":"up","run_ms":1000}`
-    expect field(send(takeoff), "state.time_ms") == "1000"
+    expect field(send(takeoff("a", seq: 1, run_ms: 1000)), "state.time_ms") == "1000"
 
     backward = `{"rig":"a","seq":2,"airspeed":-0.2,"run_ms":20}`
     expect named_in_refusal(backward) == ("a", 2)
@@ -283,7 +274,7 @@ test "a bare NaN or Infinity is refused like any other bad value" {
 }
 
 test "a bad request takes no room, and isn't told that the lab is full" with Shared = lab.new() {
-  for i in 1..10_000 { _ = reply_to("\{\"rig\":\"{i}\"}") }
+  make_rigs(9999)
   bad = `{"rig":"bad","seq":1,"run_ms":-1}`
   refusal = reply_to(bad)
   expect refusal.starts_with(`{"ok":false,"rig":"bad","seq":1,"error":"bad_request","detail":`)
@@ -315,23 +306,21 @@ test "a datagram over 8,192 bytes gets no answer, and moves nothing" {
 test "a restart parks every rig, and forgets its numbers" {
   with_server(() => {
     parked = send(`{"rig":"a","seq":1}`)
-    _ = send(`{"rig":"a","seq":2,"weight_on":[],"airspeed":160,"lever":"up","run_ms":5000}`)
-    kill()
-    start(["--port", "8090"])
+    _ = send(takeoff("a", seq: 2, run_ms: 5000))
+    restart()
     expect send(`{"rig":"a","seq":1}`) == parked
   })
 }
 
 test "a rig that was lost shows three greens, and says that it was created" {
   with_server(() => {
-    _ = send(`{"rig":"a","weight_on":[],"airspeed":160,"lever":"up","run_ms":20000}`)
+    _ = send(takeoff("a"))
     expect field(send(`{"rig":"a","pump_failed":true,"run_ms":20}`), "state.time_ms") == "20020"
-    kill()
-    start(["--port", "8090"])
+    restart()
 
     reply = send(`{"rig":"a","run_ms":20}`)
     expect remarks(reply) == "created=true" and field(reply, "state.time_ms") == "20"
-    expect field(reply, "state.cockpit.lamps") == for_each_leg(`"locked_down"`)
+    expect lamps(reply) == "locked_down locked_down locked_down"
     expect field(reply, "state.cockpit.warnings") == "[]"
   })
 }
@@ -346,84 +335,67 @@ test "the server stops cleanly when it's told to" {
 }
 
 test "a rig is idle by the server's clock, and not by its own" with Shared = lab.new() {
-  for i in 0..10_000 { _ = reply_to("\{\"rig\":\"{i}\"}") }
+  make_rigs(10_000)
   _ = tasks.sleep(59m)
   expect field(reply_to(`{"rig":"new","run_ms":60000}`), "error") == `"full"`
   _ = tasks.sleep(1m)
   expect field(reply_to(`{"rig":"new"}`), "ok") == "true"
 }
 
-// Sends some fields to the rig that the tests of jams use.
-fn fly(fields: Str, run_ms: Int = 20_000) -> Text {
-  send("\{\"rig\":\"j\",{fields},\"run_ms\":{run_ms}}")
-}
-
-fn stow() {
-  expect jammed(fly(`"reset":true,"weight_on":[],"airspeed":180,"lever":"up"`)) is none
-}
-
-fn jammed(reply: Str) -> Text? { json.parse(reply).at("state").get("jammed")?.json() }
-fn warnings(reply: Str) -> Text { field(reply, "state.cockpit.warnings") }
-
-fn lamps(reply: Str) -> Text {
-  shown = json.parse(field(reply, "state.cockpit.lamps"))
-  ["nose", "left", "right"].map(leg => shown.at(leg).text()).join(" ")
-}
-
 test "a jammed leg stays put for the lever and the gravity drop, until it's freed" {
   with_server(() => {
-    stow()
-    caught = fly(`"jams":{"left":{"leg":{"at":0.6}}},"lever":"down"`)
+    stow("j")
+    caught = fly("j", `"jams":{"left":{"leg":{"at":0.6}}},"lever":"down"`)
     expect lamps(caught) == "locked_down unlocked locked_down"
     expect warnings(caught) == `["gear_unsafe","doors_open"]`
     expect field(caught, "state.truth.left") == `{"door":1,"leg":0.6,"uplock":0,"downlock":0}`
     expect jammed(caught) == `{"left":["leg"]}`
-    expect field(fly(`"gravity_drop":true`), "state.truth.left.leg") == "0.6"
+    expect field(fly("j", `"gravity_drop":true`), "state.truth.left.leg") == "0.6"
 
-    raised = fly(`"gravity_drop":false,"lever":"up"`)
+    raised = fly("j", `"gravity_drop":false,"lever":"up"`)
     expect lamps(raised) == "locked_up unlocked locked_up"
     expect field(raised, "state.truth.left.leg") == "0.6"
 
-    freed = fly(`"jams":{}`)
+    freed = fly("j", `"jams":{}`)
     expect lamps(freed) == "locked_up locked_up locked_up" and jammed(freed) is none
   })
 }
 
 test "a leg backs away from a one-way jam, and passes it the other way" {
   with_server(() => {
-    stow()
-    caught = fly(`"jams":{"left":{"leg":{"at":0.6,"toward":1}}},"lever":"down"`)
+    stow("j")
+    caught = fly("j", `"jams":{"left":{"leg":{"at":0.6,"toward":1}}},"lever":"down"`)
     expect field(caught, "state.truth.left.leg") == "0.6"
 
-    raised = fly(`"lever":"up"`)
+    raised = fly("j", `"lever":"up"`)
     expect lamps(raised) == "locked_up locked_up locked_up"
     expect warnings(raised) == "[]" and jammed(raised) is none
 
-    dropped = fly(`"jams":{"left":{"leg":{"at":0.6,"toward":0}}},"gravity_drop":true`, 13_500)
+    dropped = fly("j", `"jams":{"left":{"leg":{"at":0.6,"toward":0}}},"gravity_drop":true`, 13_500)
     expect lamps(dropped) == "locked_down locked_down locked_down"
   })
 }
 
 test "a door that's jammed half open keeps its leg up, whatever its sensor says" {
   with_server(() => {
-    stow()
+    stow("j")
     held = `{"door":0.5,"leg":0,"uplock":1,"downlock":0}`
-    caught = fly(`"jams":{"nose":{"door":{"at":0.5}}},"lever":"down"`)
+    caught = fly("j", `"jams":{"nose":{"door":{"at":0.5}}},"lever":"down"`)
     expect field(caught, "state.truth.nose") == held
     expect lamps(caught) == "locked_up locked_down locked_down"
-    expect field(fly(`"stuck":{"nose":{"door_open":true}}`), "state.truth.nose") == held
-    expect field(fly(`"gravity_drop":true`), "state.truth.nose") == held
+    expect field(fly("j", `"stuck":{"nose":{"door_open":true}}`), "state.truth.nose") == held
+    expect field(fly("j", `"gravity_drop":true`), "state.truth.nose") == held
   })
 }
 
 test "a leg whose downlock is jammed half way isn't locked, and doesn't collapse" {
   with_server(() => {
-    stow()
-    caught = fly(`"jams":{"right":{"downlock":{"at":0.5}}},"lever":"down"`)
+    stow("j")
+    caught = fly("j", `"jams":{"right":{"downlock":{"at":0.5}}},"lever":"down"`)
     expect field(caught, "state.truth.right") == `{"door":1,"leg":1,"uplock":0,"downlock":0.5}`
     expect lamps(caught) == "locked_down locked_down unlocked"
 
-    landed = fly(`"weight_on":["nose","left","right"],"airspeed":120`)
+    landed = fly("j", `"weight_on":["nose","left","right"],"airspeed":120`)
     expect field(landed, "state.truth") == field(caught, "state.truth")
     expect warnings(landed) == `["gear_unsafe","gear_not_down","doors_open"]`
   })
@@ -433,48 +405,48 @@ const stiff_leg = `"jams":{"left":{"leg":{"at":0.5,"psi":2800}}},"lever":"down"`
 
 test "a stiff leg waits until the others leave it enough pressure, in frames of any length" {
   with_server(() => {
-    stow()
-    waiting = fly(stiff_leg, 10_000)
+    stow("j")
+    waiting = fly("j", stiff_leg, 10_000)
     expect field(waiting, "state.truth.left.leg") == "0.5" and jammed(waiting) == `{"left":["leg"]}`
 
     down = send(`{"rig":"j","run_ms":10000}`)
     expect lamps(down) == "locked_down locked_down locked_down" and jammed(down) is none
 
-    stow()
-    for _ in 1..1000 { _ = fly(stiff_leg, 20) }
-    expect fly(stiff_leg, 20) == down
+    stow("j")
+    for _ in 1..1000 { _ = fly("j", stiff_leg, 20) }
+    expect fly("j", stiff_leg, 20) == down
   })
 }
 
 test "a stiff leg stops the gravity drop with the reserve full, but not the hydraulics" {
   with_server(() => {
-    stow()
-    dropped = fly(stiff_leg + `,"gravity_drop":true`)
+    stow("j")
+    dropped = fly("j", stiff_leg + `,"gravity_drop":true`)
     expect field(dropped, "state.truth.left.leg") == "0.5"
     expect field(dropped, "state.hydraulics.psi") == "3000"
 
-    driven = fly(`"gravity_drop":false`)
+    driven = fly("j", `"gravity_drop":false`)
     expect lamps(driven) == "locked_down locked_down locked_down" and warnings(driven) == "[]"
   })
 }
 
 test "a jammed uplock takes no fluid, but keeps its bay's valve open" {
   with_server(() => {
-    stow()
-    caught = fly(`"jams":{"left":{"uplock":{}}},"lever":"down"`)
+    stow("j")
+    caught = fly("j", `"jams":{"left":{"uplock":{}}},"lever":"down"`)
     expect field(caught, "state.truth.left.door") == "1"
     expect lamps(caught) == "locked_down locked_up locked_down"
     expect jammed(caught) == `{"left":["uplock"]}`
-    expect field(fly(`"pump_failed":true`, 10_000), "state.hydraulics.reserve_ml") == "500"
+    expect field(fly("j", `"pump_failed":true`, 10_000), "state.hydraulics.reserve_ml") == "500"
 
-    leaking = fly(`"pump_failed":false,"leaks":{"left":100}`, 10_000)
+    leaking = fly("j", `"pump_failed":false,"leaks":{"left":100}`, 10_000)
     expect field(leaking, "state.hydraulics.reservoir_ml") == "6500"
   })
 }
 
 test "a bad jam uses up no seq, and a good one can be retried" {
   with_server(() => {
-    stow()
+    stow("j")
     for bad in [
       `{"leg":{"at":1.5}}`,
       `{"leg":{"toward":0.5}}`,
@@ -495,14 +467,9 @@ test "a bad jam uses up no seq, and a good one can be retried" {
   })
 }
 
-fn state(reply: Str) -> Text {
-  expect field(reply, "ok") == "true"
-  field(reply, "state")
-}
-
 // Leaves rig "a" leaking in mid-extension, with a jam ahead of its left leg, and returns its state.
 fn reach_bad_moment() -> Text {
-  _ = send(`{"rig":"a","weight_on":[],"airspeed":180,"lever":"up","run_ms":20000}`)
+  _ = send(takeoff("a"))
   state(
     send(
       `{"rig":"a","seq":40,"lever":"down","jams":{"left":{"leg":{"at":0.6}}},`
@@ -638,27 +605,13 @@ test "callers that copy each other's rigs at once each get their own turn" {
   })
 }
 
-// Lists what an `ok` reply has besides its usual fields, as in "created=true".
-fn remarks(reply: Str) -> Text {
-  expect field(reply, "ok") == "true"
-  json.parse(reply)
-    .root()
-    .entries()
-    .filter(member => member.name is not ("ok" | "rig" | "seq" | "state"))
-    .map(member => "{member.name}={member.value.json()}")
-    .join(" ")
-}
-
 test "a rig that was lost before it ran doesn't pass for the one that was set up" {
   is_lost = each(false, true)
   with_server(() => {
     set_up = send(`{"rig":"f","seq":1,"jams":{"left":{"leg":{"at":0.6,"toward":1}}}}`)
-    if is_lost {
-      kill()
-      start(["--port", "8090"])
-    }
+    if is_lost { restart() }
 
-    up = send(`{"rig":"f","seq":2,"weight_on":[],"airspeed":180,"lever":"up","run_ms":20000}`)
+    up = send(takeoff("f", seq: 2))
     down = send(`{"rig":"f","seq":3,"lever":"down","run_ms":20000}`)
     expect field(down, "state.time_ms") == "40000"
     if is_lost {
@@ -686,7 +639,7 @@ test "a look, a copy or a reset says created only under a new name" {
 }
 
 test "a rig that was dropped says created when it comes back" with Shared = lab.new() {
-  for i in 0..10_000 { _ = reply_to("\{\"rig\":\"{i}\",\"seq\":1}") }
+  make_rigs(10_000)
   _ = tasks.sleep(1h)
   expect remarks(reply_to(`{"rig":"0"}`)) == ""
   expect remarks(reply_to(`{"rig":"new","copy_from":"1"}`)) == "created=true"
@@ -710,13 +663,11 @@ test "a jam's psi is refused with the range that's accepted" {
   })
 }
 
-const raising_a = `{"rig":"a","weight_on":[],"airspeed":180,"lever":"up","run_ms":20000}`
-
 test "a second try that's taken for a retry says that it didn't run" {
   copying = `{"rig":"t","copy_from":"a"}`
   dropping = `{"rig":"t","seq":1,"gravity_drop":true,"run_ms":15000}`
   with_server(() => {
-    _ = send(raising_a)
+    _ = send(takeoff("a"))
     expect remarks(send(copying)) == "created=true"
     first = send(dropping)
     expect remarks(first) == "" and field(first, "state.time_ms") == "35000"
@@ -732,7 +683,7 @@ test "a second try that's taken for a retry says that it didn't run" {
 test "a repeat still says created after an unnumbered request" {
   copying = `{"rig":"u","seq":1,"copy_from":"a"}`
   with_server(() => {
-    _ = send(raising_a)
+    _ = send(takeoff("a"))
     expect remarks(send(copying)) == "created=true"
     expect remarks(send(`{"rig":"u","gravity_drop":true,"run_ms":15000}`)) == ""
     again = send(copying)
@@ -849,8 +800,7 @@ test "every reply says what became of its request, as a logbook would" (steps: S
           logbook.expect_same_reply(sent.reversed()[Int(back) % sent.size])
         }
         :restart => {
-          kill()
-          start(["--port", "8090"])
+          restart()
           logbook = Logbook {}
         }
       }
