@@ -128,3 +128,15 @@ test "a rig that was dropped says created when it comes back" with Shared = lab.
     expect remarks(reply_to(request)) == "created=true"
   }
 }
+
+test "a repeat counts as use, and a refusal doesn't" with Shared = lab.new() {
+  make_rigs(10_000)
+  _ = tasks.sleep(59m)
+  expect remarks(reply_to(`{"rig":"0","seq":1}`)) == "created=true repeat=true"
+  expect field(reply_to(`{"rig":"1","seq":0}`), "error") == `"stale"`
+
+  _ = tasks.sleep(1m)
+  expect remarks(reply_to(`{"rig":"new"}`)) == "created=true"
+  expect remarks(reply_to(`{"rig":"0"}`)) == ""
+  expect remarks(reply_to(`{"rig":"1"}`)) == "created=true"
+}

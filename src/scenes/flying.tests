@@ -1,11 +1,16 @@
 // A caller's settings reach the aircraft, and its reply shows what they did.
+import json
 import server/scenarios
 import ../main { with_server }
-import ./helpers { field, lamps, send, takeoff, warnings }
+import ./helpers { field, fly, lamps, remarks, send, takeoff, warnings }
 
 with scenarios
 
 fn for_each_leg(value: Str) -> Text { "\{\"nose\":{value},\"left\":{value},\"right\":{value}}" }
+
+fn lever_inhibit(reply: Str) -> Text? {
+  json.parse(field(reply, "state.cockpit")).root().get("lever_inhibit")?.json()
+}
 
 test "a new rig's reply describes a parked aircraft, and has no other fields" {
   greens = for_each_leg(`"locked_down"`)
@@ -30,6 +35,38 @@ test "each rig has a clock of its own, which runs only when asked" {
     expect field(send(`{"rig":"a","run_ms":20}`), "state.time_ms") == "20"
     expect field(send(`{"rig":"b","run_ms":7}`), "state.time_ms") == "7"
     expect field(send(`{"rig":"a"}`, caller: "instructor"), "state.time_ms") == "20"
+  })
+}
+
+test "names are the same only if their bytes are, once their escapes are read" {
+  with_server(() => {
+    _ = send(`{"rig":"a","run_ms":1}`)
+    for name in [`A`, `a `, `a\u0000`, `\u00e9`, `e\u0301`] {
+      other = send(`{"rig":"` + name + `"}`)
+      expect remarks(other) == "created=true" and field(other, "state.time_ms") == "0"
+    }
+
+    same = send(`{"rig":"\u0061"}`)
+    expect remarks(same) == "" and field(same, "state.time_ms") == "1"
+  })
+}
+
+test "a null keeps a setting or frees a leg's sensors, but isn't a leak, a time or a reset" {
+  with_server(() => {
+    _ = send(`{"rig":"a","stuck":{"left":{"weight":false}},"leaks":{"supply":100}}`)
+    kept = send(`{"rig":"a","stuck":null,"leaks":null,"run_ms":1000}`)
+    expect field(kept, "state.sensors.left.weight") == "false"
+    expect field(kept, "state.hydraulics.reservoir_ml") == "7400"
+    expect field(send(`{"rig":"a","stuck":{"left":null}}`), "state.sensors.left.weight") == "true"
+
+    for (bad, detail) in [
+      (`{"rig":"a","leaks":{"left":null}}`, `"leaks.left": is null`),
+      (`{"rig":"a","run_ms":null}`, `"run_ms": is null`),
+      (`{"rig":"a","reset":null}`, `"reset": is null`),
+    ] {
+      reply = json.parse(send(bad))
+      expect reply.at("error").text() == "bad_request" and reply.at("detail").text() == detail
+    }
   })
 }
 
@@ -67,6 +104,30 @@ test "weight holds the gear down until a request takes it off" {
     // The lever wasn't forgotten.
     flying = send(`{"rig":"a","weight_on":[],"run_ms":20000}`)
     expect lamps(flying) == "locked_up locked_up locked_up"
+  })
+}
+
+test "the lever waits until the airspeed allows it, and the cockpit says why" {
+  down = "locked_down locked_down locked_down"
+  up = "locked_up locked_up locked_up"
+  with_server(() => {
+    slow = send(takeoff("a", airspeed: 99.9))
+    expect lamps(slow) == down and warnings(slow) == `["gear_unsafe"]`
+    expect lever_inhibit(slow) == `"too_slow"`
+
+    fast = send(`{"rig":"a","airspeed":270.1}`)
+    expect lamps(fast) == down and warnings(fast) == `["gear_unsafe","overspeed"]`
+    expect lever_inhibit(fast) is none
+
+    raised = send(`{"rig":"a","run_ms":20000}`)
+    expect lamps(raised) == up and warnings(raised) == "[]" and lever_inhibit(raised) is none
+
+    held = fly("a", `"lever":"down"`)
+    expect lamps(held) == up and warnings(held) == `["gear_unsafe"]`
+    expect lever_inhibit(held) == `"too_fast"`
+
+    lowered = fly("a", `"airspeed":270`)
+    expect lamps(lowered) == down and warnings(lowered) == "[]" and lever_inhibit(lowered) is none
   })
 }
 

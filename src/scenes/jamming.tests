@@ -3,7 +3,8 @@ import json
 import server/scenarios
 import ../main { with_server }
 import ./helpers {
-  field, fly, jammed, lamps, named_in_refusal, remarks, send, stow, warnings, without_repeat,
+  field, fly, jammed, lamps, named_in_refusal, remarks, send, stow, takeoff, warnings,
+  without_repeat,
 }
 
 with scenarios
@@ -53,6 +54,21 @@ test "a door that's jammed half open keeps its leg up, whatever its sensor says"
     expect lamps(caught) == "locked_up locked_down locked_down"
     expect field(fly("j", `"stuck":{"nose":{"door_open":true}}`), "state.truth.nose") == held
     expect field(fly("j", `"gravity_drop":true`), "state.truth.nose") == held
+  })
+}
+
+test "a door doesn't close on a jammed leg that shows a false green" {
+  with_server(() => {
+    _ = send(takeoff("a"))
+    _ = fly("a", `"jams":{"left":{"leg":{"at":0.6}}},"lever":"down"`)
+    one_stuck = send(`{"rig":"a","stuck":{"left":{"downlock_a":true}}}`)
+    expect lamps(one_stuck) == "locked_down disagree locked_down"
+    expect warnings(one_stuck) == `["gear_unsafe","doors_open"]`
+
+    both_stuck = fly("a", `"stuck":{"left":{"downlock_a":true,"downlock_b":true}}`)
+    expect lamps(both_stuck) == "locked_down locked_down locked_down"
+    expect warnings(both_stuck) == `["doors_open"]`
+    expect field(both_stuck, "state.truth.left") == `{"door":1,"leg":0.6,"uplock":0,"downlock":0}`
   })
 }
 

@@ -113,3 +113,35 @@ test "skipped counts from a rig's own last seq, through refusals and resets" {
     expect remarks(send(`{"rig":"i","seq":9223372036854775807}`)) == "skipped=9223372036854775806"
   })
 }
+
+test "a repeat has to read the same, and not just have the same effect" {
+  with_server(() => {
+    expect remarks(send(`{"rig":"a","seq":1,"airspeed":160,"run_ms":20}`)) == "created=true"
+    respelled = send(
+      `{ "run_ms": 20, "airspeed": 1.6e2, "lever": null, "reset": false, `
+        + `"seq": 1, "rig": "\u0061" }`
+    )
+    expect remarks(respelled) == "created=true repeat=true"
+    expect field(respelled, "state.time_ms") == "20"
+
+    same_effect = send(`{"rig":"a","seq":1,"airspeed":160,"lever":"down","run_ms":20}`)
+    expect field(same_effect, "error") == `"stale"` and field(same_effect, "last_seq") == "1"
+  })
+}
+
+test "a copy's skipped is repeated after a reset, until the next number" {
+  copying = `{"rig":"b","seq":5,"copy_from":"a","run_ms":1}`
+  with_server(() => {
+    _ = send(`{"rig":"a","seq":40,"run_ms":100}`)
+    _ = send(`{"rig":"b","seq":2}`)
+    first = send(copying)
+    expect remarks(first) == "skipped=2" and field(first, "state.time_ms") == "101"
+
+    _ = send(`{"rig":"b","reset":true}`)
+    again = send(copying)
+    expect remarks(again) == "repeat=true skipped=2" and field(again, "state.time_ms") == "0"
+
+    expect remarks(send(`{"rig":"b","seq":6}`)) == ""
+    expect remarks(send(`{"rig":"b","seq":6}`)) == "repeat=true"
+  })
+}
