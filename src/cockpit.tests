@@ -1,5 +1,5 @@
 import ./flight { Knots }
-import ./flights { airborne, cruising, retracting }
+import ./fixtures { about_to_go, airborne, cruising, retracting }
 import ./legs { Leg }
 import ./sensors { Stuck }
 
@@ -13,9 +13,8 @@ test "the lamps follow healthy gear" {
 }
 
 test "one dead downlock sensor takes away a leg's green, and keeps its door open" {
-  var rig = cruising()
+  var rig = about_to_go(:down)
   rig.stuck.right = each(Stuck { downlock_a: false }, Stuck { downlock_b: false })
-  rig.flight.lever = :down
   rig.run(20_000)
   expect rig.bays.right.is_locked_down()
   expect panel(rig).lamps == PerLeg { nose: :locked_down, left: :locked_down, right: :disagree }
@@ -46,8 +45,7 @@ test "the panel says why the lever isn't followed" {
 }
 
 test "the panel doesn't know of weight that no sensor reports" {
-  var rig = airborne()
-  rig.flight.lever = :up
+  var rig = about_to_go(:up)
   rig.flight.weight_on.left = true
   rig.stuck.left.weight = false
   rig.run(20_000)

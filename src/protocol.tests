@@ -1,5 +1,5 @@
 import ./bay { Bay }
-import ./flights { retracting }
+import ./fixtures { retracting }
 import ./jams { BayJams, Jam }
 
 // A generated flight, made of any requests that a caller could send.

@@ -1,4 +1,4 @@
-import ./flights { airborne }
+import ./fixtures { airborne }
 import ./jams { BayJams }
 
 // The right leg never left its lock, the airflow holds the left, and the nose leg is half locked.

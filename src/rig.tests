@@ -1,28 +1,24 @@
-import ./bay { Part }
+import ./bay { End, Part, Travel }
 import ./flight { Lever }
-import ./flights { airborne, cruising, retracting }
+import ./fixtures {
+  Pose, Tenths, about_to_go, airborne, cruising, is_ready_to_land, is_stowed, jam_on, leak_in, pose,
+  retracting, retracting_at,
+}
 import ./hydraulics { Psi }
 import ./jams { BayJams, Jam }
 
-fn Rig.is_stowed(self) -> Bool {
-  @bays.all(bay => bay.is_locked_up() and bay.is_door_closed())
-}
-
-fn Rig.is_ready_to_land(self) -> Bool { @bays == per_leg(_ => Bay.parked()) }
-
 test "the gear retracts in 16 to 17 seconds, and takes as long to extend" {
-  var rig = airborne()
-  rig.flight.lever = :up
+  var rig = about_to_go(:up)
   rig.run(16_000)
-  expect not rig.is_stowed()
+  expect not is_stowed(rig)
   rig.run(1000)
-  expect rig.is_stowed()
+  expect is_stowed(rig)
 
   rig.flight.lever = :down
   rig.run(16_000)
-  expect not rig.is_ready_to_land()
+  expect not is_ready_to_land(rig)
   rig.run(1000)
-  expect rig.is_ready_to_land()
+  expect is_ready_to_land(rig)
 }
 
 test "a reversal turns the legs around where they are" {
@@ -35,10 +31,9 @@ test "a reversal turns the legs around where they are" {
 }
 
 test "a leg moves faster when it has the pump to itself" {
-  var alone = airborne()
+  var alone = about_to_go(:up)
   alone.stuck.nose.uplock = true
   alone.stuck.right.uplock = true
-  alone.flight.lever = :up
   alone.run(6000)
   expect alone.bays.right == Bay.parked()
   expect alone.bays.left.leg < retracting().bays.left.leg - full_travel / 10
@@ -46,10 +41,9 @@ test "a leg moves faster when it has the pump to itself" {
 
 test "weight on one wheel holds every leg down, even if its sensor is stuck" {
   loaded = each(Leg.all)
-  var rig = airborne()
+  var rig = about_to_go(:up)
   rig.flight.weight_on.at(loaded) = true
   rig.stuck.at(loaded).weight = each(true, false)
-  rig.flight.lever = :up
   rig.run(20_000)
   expect rig.bays.all(bay => bay.is_locked_down())
 }
@@ -58,15 +52,14 @@ test "settling back on the runway brings rising legs down again" {
   var rig = retracting()
   rig.flight.weight_on.at(each(Leg.all)) = true
   rig.run(20_000)
-  expect rig.is_ready_to_land()
+  expect is_ready_to_land(rig)
 }
 
 test "any one weight sensor that's stuck on keeps the gear down in the air" {
-  var rig = airborne()
+  var rig = about_to_go(:up)
   rig.stuck.at(each(Leg.all)).weight = true
-  rig.flight.lever = :up
   rig.run(20_000)
-  expect rig.is_ready_to_land()
+  expect is_ready_to_land(rig)
 }
 
 test "weight that no sensor reports stops rising legs where they are" {
@@ -88,7 +81,7 @@ test "weight that no sensor reports keeps a raised leg from locking up" {
 
   rig.stuck.left.weight = none
   rig.run(20_000)
-  expect rig.is_ready_to_land()
+  expect is_ready_to_land(rig)
 }
 
 test "slowing below 100 knots brings rising legs down again, but leaves stowed ones up" {
@@ -97,41 +90,37 @@ test "slowing below 100 knots brings rising legs down again, but leaves stowed o
   stowed.flight.airspeed = 99.9
   rising.run(20_000)
   stowed.run(20_000)
-  expect rising.is_ready_to_land() and stowed.is_stowed()
+  expect is_ready_to_land(rising) and is_stowed(stowed)
 }
 
 test "passing 270 knots before the legs unlock closes their doors again" {
-  var rig = cruising()
-  rig.flight.lever = :down
+  var rig = about_to_go(:down)
   rig.run(1000)
   rig.flight.airspeed = 300.0
   rig.run(20_000)
-  expect rig.is_stowed()
+  expect is_stowed(rig)
 }
 
 test "passing 270 knots doesn't stop a leg that has left its uplock" {
-  var rig = cruising()
-  rig.flight.lever = :down
+  var rig = about_to_go(:down)
   while rig.bays.any(bay => bay.is_locked_up()) { rig.run(1) }
   rig.flight.airspeed = 300.0
   rig.run(20_000)
-  expect rig.is_ready_to_land()
+  expect is_ready_to_land(rig)
 }
 
 test "the gear retracts at 100 knots or more" {
-  var rig = airborne()
+  var rig = about_to_go(:up)
   rig.flight.airspeed = each(99.0, 100.0)
-  rig.flight.lever = :up
   rig.run(20_000)
-  expect if rig.flight.airspeed == 100.0 { rig.is_stowed() } else { rig.is_ready_to_land() }
+  expect if rig.flight.airspeed == 100.0 { is_stowed(rig) } else { is_ready_to_land(rig) }
 }
 
 test "the gear extends at 270 knots or less" {
-  var rig = cruising()
+  var rig = about_to_go(:down)
   rig.flight.airspeed = each(270.0, 271.0)
-  rig.flight.lever = :down
   rig.run(20_000)
-  expect if rig.flight.airspeed == 270.0 { rig.is_ready_to_land() } else { rig.is_stowed() }
+  expect if rig.flight.airspeed == 270.0 { is_ready_to_land(rig) } else { is_stowed(rig) }
 }
 
 test "an uplock sensor that's stuck off lets its leg down while the lever is inhibited" {
@@ -145,39 +134,26 @@ test "an uplock sensor that's stuck off lets its leg down while the lever is inh
 }
 
 test "a door sensor that's stuck either way strands only its own leg" {
-  var rig = cruising()
+  var rig = about_to_go(:down)
   rig.stuck.left.door_open = each(true, false)
-  rig.flight.lever = :down
   rig.run(20_000)
   expect rig.bays.left.is_locked_up()
   expect rig.bays.nose == Bay.parked() and rig.bays.right == Bay.parked()
 }
 
 test "a door that always reads as closed is left open, once its leg is through" {
-  var rig = cruising()
+  var rig = about_to_go(:down)
   rig.stuck.left.door_closed = true
-  rig.flight.lever = :down
   rig.run(20_000)
   expect rig.bays.left.is_locked_down() and rig.bays.left.is_door_open()
 }
 
 test "a part that an interlock holds takes no fluid" {
-  var rig = cruising()
+  var rig = about_to_go(:down)
   rig.stuck = per_leg(_ => Stuck { door_open: true })
   rig.pump_failed = true
-  rig.flight.lever = :down
   rig.run(1000)
   expect rig.hydraulics == Hydraulics.charged()
-}
-
-// The legs are partway up, and have only what's left in the reserve.
-fn retracting_at(psi: Psi) -> Rig {
-  var rig = retracting()
-  rig.pump_failed = true
-  rig.leaks.supply = 500
-  while rig.hydraulics.psi() > psi { rig.run(1) }
-  rig.leaks.supply = 0
-  rig
 }
 
 test "a main leg needs over 1,200 psi to rise" {
@@ -202,15 +178,14 @@ test "a small leak slows the gear, and spills about what it's rated at" {
 
   rig.flight.lever = :up
   rig.run(17_000)
-  expect not rig.is_stowed()
+  expect not is_stowed(rig)
   rig.run(3000)
-  expect rig.is_stowed()
+  expect is_stowed(rig)
 }
 
 test "a large leak leaves enough pressure to open the doors, but not to lift the legs" {
-  var rig = airborne()
+  var rig = about_to_go(:up)
   rig.leaks.supply = 900
-  rig.flight.lever = :up
   rig.run(60_000)
   expect rig.bays.all(bay => bay.downlock == 0 and bay.leg == full_travel)
   expect rig.hydraulics.reservoir == 0 and rig.hydraulics.reserve == 0
@@ -226,14 +201,6 @@ test "a leak in a bay's line hides until its valve opens" {
   rig.run(60_000)
   expect rig.hydraulics.reservoir == 0
   expect not rig.bays.any(bay => bay.is_locked_down())
-}
-
-fn leak_in(leg: Leg, flow: LeakFlow) -> Leaks {
-  match leg {
-    :nose => Leaks { nose: flow }
-    :left => Leaks { left: flow }
-    :right => Leaks { right: flow }
-  }
 }
 
 test "a bay's leak runs with its own valve, and with no other" {
@@ -276,7 +243,7 @@ test "the reserve hides a failed pump, but can't even open the doors" {
 
   rig.pump_failed = false
   rig.run(20_000)
-  expect rig.is_ready_to_land()
+  expect is_ready_to_land(rig)
 }
 
 test "legs that lose their pressure stay where they are" {
@@ -322,8 +289,7 @@ test "the airflow holds a main leg that was dropped in mid-travel" {
 }
 
 test "the airflow doesn't stop a leg that's fully down from locking" {
-  var rig = airborne()
-  rig.flight.lever = :up
+  var rig = about_to_go(:up)
   while rig.bays.left.is_locked_down() { rig.run(1) }
   rig.flight.airspeed = 211.0
   rig.flight.gravity_drop = true
@@ -337,10 +303,8 @@ test "stowing the gravity handle gives the gear back to the lever" {
   rig.run(each(1000, 20_000))
   rig.flight.gravity_drop = false
   rig.run(20_000)
-  expect rig.is_stowed()
+  expect is_stowed(rig)
 }
-
-type Tenths = Int where 0 <= it <= 160
 
 test "healthy gear ends up where the lever does" (pauses: [Tenths; 3], last: Lever) {
   var rig = airborne()
@@ -351,50 +315,27 @@ test "healthy gear ends up where the lever does" (pauses: [Tenths; 3], last: Lev
 
   rig.flight.lever = last
   rig.run(20_000)
-  expect if last == :up { rig.is_stowed() } else { rig.is_ready_to_land() }
+  expect if last == :up { is_stowed(rig) } else { is_ready_to_land(rig) }
 }
-
-// The gear is at one end of its travel, and the lever has just been moved to the other.
-fn about_to_go(lever: Lever) -> Rig {
-  var rig = if lever == :up { airborne() } else { cruising() }
-  rig.flight.lever = lever
-  rig
-}
-
-fn jam_on(leg: Leg, part: Part, jam: Jam) -> Jams {
-  in_bay = match part {
-    :door => BayJams { door: jam }
-    :leg => BayJams { leg: jam }
-    :uplock => BayJams { uplock: jam }
-    :downlock => BayJams { downlock: jam }
-  }
-
-  match leg {
-    :nose => Jams { nose: in_bay }
-    :left => Jams { left: in_bay }
-    :right => Jams { right: in_bay }
-  }
-}
-
-fn Bay.positions(self) -> [Int; 4] { [@door, @leg, @uplock, @downlock] }
 
 test "a jam stops its own part exactly where it catches, and no later step is taken" {
   at = 333_333
-  (lever, part, positions) = each(
-    (Lever.down, Part.door, [at, 0, full_travel, 0]),
-    (Lever.down, Part.uplock, [full_travel, 0, at, 0]),
-    (Lever.down, Part.leg, [full_travel, at, 0, 0]),
-    (Lever.down, Part.downlock, [full_travel, full_travel, 0, at]),
-    (Lever.up, Part.door, [at, full_travel, 0, full_travel]),
-    (Lever.up, Part.downlock, [full_travel, full_travel, 0, at]),
-    (Lever.up, Part.leg, [full_travel, at, 0, 0]),
-    (Lever.up, Part.uplock, [full_travel, 0, at, 0]),
+  full = full_travel
+  (lever, part, stopped) = each(
+    (Lever.down, Part.door, Pose { door: at, leg: 0, uplock: full, downlock: 0 }),
+    (Lever.down, Part.uplock, Pose { door: full, leg: 0, uplock: at, downlock: 0 }),
+    (Lever.down, Part.leg, Pose { door: full, leg: at, uplock: 0, downlock: 0 }),
+    (Lever.down, Part.downlock, Pose { door: full, leg: full, uplock: 0, downlock: at }),
+    (Lever.up, Part.door, Pose { door: at, leg: full, uplock: 0, downlock: full }),
+    (Lever.up, Part.downlock, Pose { door: full, leg: full, uplock: 0, downlock: at }),
+    (Lever.up, Part.leg, Pose { door: full, leg: at, uplock: 0, downlock: 0 }),
+    (Lever.up, Part.uplock, Pose { door: full, leg: 0, uplock: at, downlock: 0 }),
   )
   jammed = each(Leg.all)
   var rig = about_to_go(lever)
   rig.jams = jam_on(jammed, part, Jam { at })
   rig.run(20_000)
-  expect rig.bays.at(jammed).positions() == positions
+  expect pose(rig.bays.at(jammed)) == stopped
 
   arrived = if lever == :up { cruising().bays.nose } else { Bay.parked() }
   expect Leg.all.all(leg => leg == jammed or rig.bays.at(leg) == arrived)
@@ -409,14 +350,15 @@ test "a jam with no position holds its part wherever it is, until it's cleared" 
 
   rig.jams = Jams {}
   rig.run(20_000)
-  expect if rig.flight.lever == :up { rig.is_stowed() } else { rig.is_ready_to_land() }
+  expect if rig.flight.lever == :up { is_stowed(rig) } else { is_ready_to_land(rig) }
 }
 
 test "a door that jams only as it closes lets its leg through" {
   var rig = about_to_go(:down)
   rig.jams.right.door = Jam { at: 250_000, toward: 0 }
   rig.run(20_000)
-  expect rig.bays.right.positions() == [250_000, full_travel, 0, full_travel]
+  expect pose(rig.bays.right)
+    == Pose { door: 250_000, leg: full_travel, uplock: 0, downlock: full_travel }
 }
 
 test "a jam that's behind a part doesn't slow it" {
@@ -450,18 +392,19 @@ test "a held leg leaves more fluid for the others" {
 
 test "the gravity drop takes a leg as far as its own jam allows, and the others all the way" {
   at = 333_333
-  (part, positions) = each(
-    (Part.door, [at, 0, full_travel, 0]),
-    (Part.uplock, [full_travel, 0, at, 0]),
-    (Part.leg, [full_travel, at, 0, 0]),
-    (Part.downlock, [full_travel, full_travel, 0, at]),
+  full = full_travel
+  (part, stopped) = each(
+    (Part.door, Pose { door: at, leg: 0, uplock: full, downlock: 0 }),
+    (Part.uplock, Pose { door: full, leg: 0, uplock: at, downlock: 0 }),
+    (Part.leg, Pose { door: full, leg: at, uplock: 0, downlock: 0 }),
+    (Part.downlock, Pose { door: full, leg: full, uplock: 0, downlock: at }),
   )
   jammed = each(Leg.all)
   var rig = cruising()
   rig.jams = jam_on(jammed, part, Jam { at })
   rig.flight.gravity_drop = true
   rig.run(13_500)
-  expect rig.bays.at(jammed).positions() == positions
+  expect pose(rig.bays.at(jammed)) == stopped
   expect Leg.all.all(leg => leg == jammed or rig.bays.at(leg).is_locked_down())
 }
 
@@ -562,32 +505,35 @@ test "the interlocks still hold a stiff part" {
 }
 
 test "the gravity drop doesn't force even the least stiff part" {
-  var rig = cruising()
+  var rig = about_to_go(:down)
   rig.jams.left.uplock = Jam { psi: 1 }
-  rig.flight.lever = :down
   rig.flight.gravity_drop = true
   rig.run(20_000)
   expect rig.bays.left.is_locked_up() and rig.hydraulics.psi() == 3000
 }
 
-// Where a fall ends, worked out a whole stroke at a time.
-fn resting_place(bay: Bay, jams: BayJams) -> [Int; 4] {
-  var positions = bay.positions()
-  strokes = [(0, jams.door, 1), (2, jams.uplock, 0), (1, jams.leg, 1), (3, jams.downlock, 1)]
-  for (index, fault, end) in strokes {
-    from = positions[index]
-    to = end * full_travel
-    positions[index] = to
-    if fault is some(jam) and jam.toward != 1 - end {
-      at = jam.at else from
-      if at != to and min(from, to) <= at <= max(from, to) {
-        positions[index] = at
-        break
-      }
-    }
+// Takes a part toward one end as far as its jam allows, and returns whether it got there.
+fn stroke(edit position: Travel, fault: Jam?, toward: End) -> Bool {
+  from = position
+  to = toward * full_travel
+  position = to
+  if fault is some(jam) and jam.toward != 1 - toward {
+    at = jam.at else from
+    if min(from, to) <= at <= max(from, to) { position = at }
   }
 
-  positions
+  position == to
+}
+
+// Where a fall ends, worked out a whole stroke at a time. This restates `fall` on purpose, and
+// shares no code with it, so that one slip can't be in both.
+fn resting_place(bay: Bay, jams: BayJams) -> Pose {
+  var place = pose(bay)
+  _ = stroke(edit place.door, jams.door, toward: 1)
+    and stroke(edit place.uplock, jams.uplock, toward: 0)
+    and stroke(edit place.leg, jams.leg, toward: 1)
+    and stroke(edit place.downlock, jams.downlock, toward: 1)
+  place
 }
 
 test "a fall ends at the first jam in its way" (jams: Jams, lever: Lever, pause: Tenths) {
@@ -598,6 +544,6 @@ test "a fall ends at the first jam in its way" (jams: Jams, lever: Lever, pause:
   rig.flight.gravity_drop = true
   rig.run(13_500)
   for leg in Leg.all {
-    expect rig.bays.at(leg).positions() == resting_place(before.at(leg), jams.in_bay(leg))
+    expect pose(rig.bays.at(leg)) == resting_place(before.at(leg), jams.in_bay(leg))
   }
 }
