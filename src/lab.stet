@@ -1,6 +1,6 @@
 // The rigs that the server holds, by name.
 import shared_state { SharedState, Table, Visitor }
-import ./protocol { Receipt, Refusal, Request, Seq }
+import ./request { Receipt, Refusal, Request, Seq }
 import ./rig { Rig, none_retracted }
 
 const max_rigs = 10_000

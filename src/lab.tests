@@ -1,3 +1,5 @@
+import ./request { RigName }
+
 // A full lab. Rig "old" was last used at `start`, with the number 9, and its clock is at 7 ms. The
 // others, from "rig-1" on, were last used `others_after` that, and their clocks are at 1 ms.
 fn full_lab(start: MonotonicTime, others_after: Duration = 1m) -> Lab {
@@ -11,7 +13,7 @@ fn full_lab(start: MonotonicTime, others_after: Duration = 1m) -> Lab {
 }
 
 // Sends what a generated request asks of its aircraft to the rig with this name.
-fn Lab.fly(edit self, name: protocol.RigName, request: Request) -> Rig {
+fn Lab.fly(edit self, name: RigName, request: Request) -> Rig {
   @handle(Request { ..request, rig: name, seq: none, copy_from: none }, Clock.monotonic()).rig
 }
 

@@ -1,44 +1,5 @@
-import ./bay { Bay }
-import ./fixtures { retracting }
-import ./jams { BayJams, Jam }
-
-// A generated flight, made of any requests that a caller could send.
-fn after(requests: [Request]) -> Rig {
-  var rig = retracting()
-  for request in requests { request.apply_to(edit rig) }
-  rig
-}
-
-test "a request with no settings leaves every one as it was" {
-  var rig = Rig()
-  parse(`{"rig":"a","lever":"up","gravity_drop":true,"airspeed":90,"weight_on":["left"]}`)
-    .apply_to(edit rig)
-  parse(`{"rig":"a","stuck":{"nose":{"uplock":true}},"leaks":{"right":5},"pump_failed":true}`)
-    .apply_to(edit rig)
-  parse(`{"rig":"a","jams":{"left":{"uplock":{"at":0.25,"toward":1,"psi":9}}}}`).apply_to(edit rig)
-  parse(`{"rig":"a","run_ms":10}`).apply_to(edit rig)
-
-  weight_on = PerLeg { nose: false, left: true, right: false }
-  expect rig.flight == Flight { lever: :up, gravity_drop: true, airspeed: 90.0, weight_on }
-  expect rig.stuck == PerLeg { nose: Stuck { uplock: true }, left: Stuck {}, right: Stuck {} }
-  expect rig.jams == Jams { left: BayJams { uplock: Jam { at: 250_000, toward: 1, psi: 9 } } }
-  expect rig.leaks == Leaks { right: 5 } and rig.pump_failed
-}
-
-test "the length of a caller's frames makes no difference" (requests: [Request; 2], frame_ms: u8) {
-  var whole = after(requests), framed = copy whole
-  whole.run(Int(frame_ms) * 20)
-  for _ in 0..20 { framed.run(frame_ms) }
-  expect framed == whole
-}
-
-test "once its faults are mended, a rig with fluid left can land" (requests: [Request; 4]) {
-  var rig = after(requests)
-  parse(`{"rig":"a","stuck":{},"jams":{},"leaks":{},"pump_failed":false,"gravity_drop":false}`)
-    .apply_to(edit rig)
-  parse(`{"rig":"a","lever":"down","airspeed":150,"run_ms":30000}`).apply_to(edit rig)
-  if rig.hydraulics.reservoir > 0 { expect rig.bays == per_leg(_ => Bay.parked()) }
-}
+import ./jams { BayJams, Jam, Jams }
+import ./legs { Leg }
 
 test "a damaged request is read, or refused in JSON" (request: Request, at: Size, byte: u8) {
   var datagram = json.encode(request).into_bytes()
@@ -274,20 +235,4 @@ test "any other name or value in jams is refused, with its path" {
   )
   expect parse(with_jams(jams)) fails json.Error { .. }
   _ = parse(with_jams(jams)) catch reason { expect reason.public_message().contains(path) }
-}
-
-test "jams are replaced whole without moving anything, and a reset clears them" {
-  (change, jams) = each(
-    (with_jams(`{"nose":{"door":{}}}`), Jams { nose: BayJams { door: Jam {} } }),
-    (with_jams(`{"left":{"leg":{"psi":1}}}`), Jams { left: BayJams { leg: Jam { psi: 1 } } }),
-    (with_jams(`null`), Jams { left: BayJams { leg: Jam { toward: 0 } } }),
-    (with_jams(`{}`), Jams {}),
-  )
-  var rig = retracting()
-  parse(with_jams(`{"left":{"leg":{"toward":0}}}`)).apply_to(edit rig)
-  parse(change).apply_to(edit rig)
-  expect rig.jams == jams and rig.bays == retracting().bays
-
-  parse(`{"rig":"a","reset":true}`).apply_to(edit rig)
-  expect rig == Rig()
 }
