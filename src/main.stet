@@ -37,25 +37,27 @@ fn reply_to(bytes: [u8]) -> Text {
     }
   }
 
-  // A caller is refused only if its request couldn't be read, or for the reason that the lab gave.
-  claim before protocol.malformed(_, _) { protocol.parse failed _ }
+  // A caller is refused only for what was wrong with this datagram, or for the lab's reason.
+  claim before protocol.bad_request(told) {
+    any protocol.parse(source) failed given { source == bytes and told == given }
+  }
+
   claim before protocol.refused(_, told) {
     any lab.Lab.handle(_, _, _) failed given { told == given }
   }
 
-  // A refusal is written from this datagram, and one that couldn't be read never reaches the lab.
-  claim before protocol.malformed(answered, _) { answered == bytes }
+  // The lab's refusal names this request, and one that couldn't be read never reaches the lab.
   claim before protocol.refused(answered, _) {
     last protocol.parse(bytes) returned parsed and identical(answered, parsed)
   }
 
-  claim if protocol.malformed called { shared_state.change never called }
+  claim if protocol.bad_request called { shared_state.change never called }
 
   claim protocol.accepted returned result
     or protocol.refused returned result
-    or protocol.malformed returned result
+    or protocol.bad_request returned result
 
-  request = protocol.parse(bytes) catch reason { return protocol.malformed(bytes, reason) }
+  request = protocol.parse(bytes) catch bad { return protocol.bad_request(bad) }
   now = Clock.monotonic()
   outcome = shared_state.change(Shared, (state, _) => state.handle(request, now)) catch refusal {
     return protocol.refused(request, refusal)

@@ -10,14 +10,17 @@ const words: List<Text> = ["NaN", "Infinity", "-Infinity"]
 // where a value belongs.
 const mask = "[0]"
 
-// Masks each of the words that's outside a string. Every other byte keeps its place, so an error's
-// offset holds for the source too.
-pub fn masked(source: [u8]) -> List<u8> {
-  claim result.size == source.size
+// A datagram with its words masked. Every other byte keeps its place, so an error's offset holds
+// for the datagram too.
+pub type Masked { pub readonly bytes: List<u8>, mask_offsets: List<Size> }
 
-  if not words.any(word => source.contains(word)) { return source }
+// Masks each of the words that's outside a string, or returns none if there aren't any.
+pub fn masked(source: [u8]) -> Masked? {
+  claim if result is some(found) { found.bytes.size == source.size }
 
-  var bytes = copy source, is_in_string = false, is_escaped = false
+  if not words.any(word => source.contains(word)) { return none }
+
+  var bytes = copy source, mask_offsets = List<Size>(), is_in_string = false, is_escaped = false
   for at in 0..source.size {
     if is_escaped {
       is_escaped = false
@@ -27,20 +30,24 @@ pub fn masked(source: [u8]) -> List<u8> {
       is_escaped = bytes[at] == '\\'
     } else if words.first_where(word => bytes[at..].starts_with(word)) is some(found) {
       for i in 0..found.size { bytes[at + i] = mask.get(i) else ' ' }
+      mask_offsets.push(at)
     }
   }
 
-  bytes
+  if mask_offsets.is_empty() { none } else { Masked { bytes, mask_offsets } }
 }
 
-// Rewords an error from decoding `masked(source)`, if it's about a mask, which the caller never
-// sent.
-pub fn unmasked(source: [u8], take fault: json.Error) -> json.Error {
+// Rewords an error from decoding these bytes, if it's about a mask, which the caller never sent.
+pub fn Masked.reword(self, take fault: json.Error) -> json.Error {
+  if fault.cause is not :invalid { return fault }
   at = fault.offset else return fault
-  refused = masked(source).get(at)
-  if fault.cause is not :invalid or refused == source.get(at) { return fault }
+  start = @mask_offsets.first_where(offset => offset <= at < offset + mask.size) else return fault
 
-  // A field that takes a list refuses the mask's item, and any other refuses the whole mask.
-  path = if refused == '0' { fault.path.trim_suffix("[0]") } else { fault.path }
+  // Most fields refuse the whole mask. One that takes a list goes inside it and refuses its item,
+  // which adds an index to the field's path.
+  path = if at == start { fault.path } else { without_last_index(fault.path) }
   json.Error { path, reason: "can't be NaN or Infinity" }
 }
+
+// Turns "weight_on[0]" into "weight_on".
+fn without_last_index(path: Str) -> Str { path.cut_last('[').0 }

@@ -4,6 +4,10 @@ import ./non_finite
 import ./report { Report }
 import ./request { Receipt, Refusal, Request, RigName, Seq }
 
+// What's wrong with a datagram that isn't a valid request, and whichever of its rig and seq are
+// valid.
+pub data BadRequest { rig: RigName? = none, seq: Seq? = none, detail: Text }
+
 data Success is Json {
   ok: Bool = true,
   rig: RigName,
@@ -28,17 +32,42 @@ pub fn deserves_reply(datagram: [u8]) -> Bool {
   datagram.trim_start().starts_with(`{`) and not datagram.starts_with(`{"ok":`)
 }
 
-pub fn parse(datagram: [u8]) -> Request {
-  json.decode_strict<Request>(datagram) catch reason {
-    // This second reading can only find a better reason, so a masked request never runs.
-    if reason.cause is :not_json {
-      _ = json.decode_strict<Request>(non_finite.masked(datagram)) catch fault {
-        fail non_finite.unmasked(datagram, fault)
-      }
-    }
+pub fn parse(datagram: [u8]) -> Request fails BadRequest {
+  json.decode_strict<Request>(datagram) catch reason { fail diagnose(datagram, reason) }
+}
 
-    fail reason
+// Works out what to tell the sender of a datagram that couldn't be read. Only here is a NaN or an
+// Infinity masked, so a masked request never runs.
+fn diagnose(datagram: [u8], reason: json.Error) -> BadRequest {
+  masked = non_finite.masked(datagram) else return identify(datagram, reason)
+  if reason.cause is :not_json {
+    _ = json.decode_strict<Request>(masked.bytes) catch fault {
+      return identify(masked.bytes, masked.reword(fault))
+    }
   }
+
+  identify(masked.bytes, reason)
+}
+
+// Adds to a reason the rig and seq of the request that it's about, as far as they can be told.
+fn identify(source: [u8], reason: json.Error) -> BadRequest {
+  detail = reason.public_message()
+
+  // A repeated name or deep nesting is still well-formed JSON, and mustn't hide the other fields.
+  options = json.Options { allow_duplicates: true, keep_deeper_raw: true }
+  doc = json.parse_with(source, options) catch _ { return BadRequest { detail } }
+  BadRequest {
+    rig: valid_field<RigName>(doc.root(), "rig"),
+    seq: valid_field<Seq>(doc.root(), "seq"),
+    detail,
+  }
+}
+
+// Reads one of an object's own fields as strictly as `parse` would, whatever the others hold.
+// Returns none if it's missing, invalid or given more than once.
+fn valid_field<T: Json + Owned>(object: json.Node, name: Str) -> T? {
+  [field] = (try object.as_object()).filter(member => member.name == name) else return none
+  field.value.decode_strict<T>() catch _ { none }
 }
 
 // A flag that's false is left out of a reply.
@@ -67,47 +96,17 @@ pub fn refused(request: Request, refusal: Refusal) -> Text {
     and reply.rig == request.rig
     and reply.seq == request.seq
 
-  json.encode(match refusal {
-    :full => Failure {
-      rig: request.rig,
-      seq: request.seq,
-      error: "full",
-      detail: "there's no room for another rig",
-    }
-    :stale(last_seq) => Failure {
-      rig: request.rig,
-      seq: request.seq,
-      error: "stale",
-      detail: "seq must be above last_seq",
-      last_seq,
-    }
-    :unknown_rig => Failure {
-      rig: request.rig,
-      seq: request.seq,
-      error: "unknown_rig",
-      detail: "no rig has the name in copy_from",
-    }
-  })
+  (error, detail) = wording(refusal)
+  last_seq: Seq? = if refusal is :stale(last) { last } else { none }
+  json.encode(Failure { rig: request.rig, seq: request.seq, error, detail, last_seq })
 }
 
-// Reads one of an object's own fields as strictly as `parse` would, whatever the others hold.
-// Returns none if it's missing, invalid or given more than once.
-fn valid_field<T: Json + Owned>(object: json.Node, name: Str) -> T? {
-  [field] = (try object.as_object()).filter(member => member.name == name) else return none
-  field.value.decode_strict<T>() catch _ { none }
+table wording(refusal: Refusal) -> (Str, Str) {
+  :full        => ("full", "there's no room for another rig")
+  :stale(_)    => ("stale", "seq must be above last_seq")
+  :unknown_rig => ("unknown_rig", "no rig has the name in copy_from")
 }
 
-// Refuses a datagram that `parse` couldn't read, and says which request it was if that can be told.
-pub fn malformed(datagram: [u8], reason: json.Error) -> Text {
-  var failure = Failure { error: "bad_request", detail: reason.public_message() }
-
-  // A repeated name or deep nesting is still well-formed JSON, and mustn't hide the other fields.
-  options = json.Options { allow_duplicates: true, keep_deeper_raw: true }
-  doc = json.parse_with(non_finite.masked(datagram), options) catch _ {
-    return json.encode(failure)
-  }
-
-  failure.rig = valid_field<RigName>(doc.root(), "rig")
-  failure.seq = valid_field<Seq>(doc.root(), "seq")
-  json.encode(failure)
+pub fn bad_request(take bad: BadRequest) -> Text {
+  json.encode(Failure { rig: bad.rig, seq: bad.seq, error: "bad_request", detail: bad.detail })
 }

@@ -5,8 +5,8 @@ test "a damaged request is read, or refused in JSON" (request: Request, at: Size
   var datagram = json.encode(request).into_bytes()
   expect parse(datagram) == request
   datagram[at % datagram.size] = byte
-  _ = parse(datagram) catch reason {
-    expect json.parse(malformed(datagram, reason)).at("error").text() == "bad_request"
+  _ = parse(datagram) catch bad {
+    expect json.parse(bad_request(bad)).at("error").text() == "bad_request"
   }
 }
 
@@ -17,10 +17,16 @@ test "a full lab's refusal says which request it answers" {
 
 // Returns the rig and seq that a datagram's reply names, whether it's accepted or a bad request.
 fn named_in_reply(datagram: [u8]) -> (Text?, Int?) {
-  request = parse(datagram) catch reason {
-    failure = json.decode_strict<Failure>(malformed(datagram, reason))
-    expect failure.error == "bad_request" and failure.detail == reason.public_message()
+  request = parse(datagram) catch bad {
+    failure = json.decode_strict<Failure>(bad_request(bad))
+    expect failure.error == "bad_request" and failure.detail == bad.detail
     expect failure.last_seq is none
+    if not datagram.contains("NaN") and not datagram.contains("Infinity") {
+      _ = json.decode_strict<Request>(datagram) catch reason {
+        expect failure.detail == reason.public_message()
+      }
+    }
+
     return (failure.rig, failure.seq)
   }
 
@@ -111,7 +117,7 @@ fn spoilings(value: json.Node, path: Str, word: Str) -> List<Spoiled> {
 }
 
 fn detail_for(datagram: [u8]) -> Text? {
-  _ = parse(datagram) catch reason { return reason.public_message() }
+  _ = parse(datagram) catch bad { return bad.detail }
   none
 }
 
@@ -233,6 +239,5 @@ test "any other name or value in jams is refused, with its path" {
     (`{"left":{"leg":{"toward":1.0}}}`, "jams.left.leg.toward"),
     (`{"left":{"leg":{"psi":2800.5}}}`, "jams.left.leg.psi"),
   )
-  expect parse(with_jams(jams)) fails json.Error { .. }
-  _ = parse(with_jams(jams)) catch reason { expect reason.public_message().contains(path) }
+  expect detail_for(with_jams(jams)) is some(detail) and detail.contains(path)
 }
