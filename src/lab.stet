@@ -1,5 +1,6 @@
 // The rigs that the server holds, by name.
 import shared_state { SharedState, Table, Visitor }
+import ./bench { Bench, Numbered }
 import ./request { Receipt, Refusal, Request, Seq }
 import ./rig { Rig, none_retracted }
 
@@ -7,50 +8,6 @@ const max_rigs = 10_000
 const abandoned_after = 1h
 
 pub shared port Shared = SharedState<Lab>
-
-// A rig, and what the server remembers about its callers.
-type Bench {
-  rig: Rig = Rig(),
-  last_numbered: Request? = none,
-  last_receipt: Receipt = Receipt { made_rig: false },  // what `last_numbered` was first told
-  last_used: MonotonicTime,
-}
-
-// Whether the rig has carried out a request with this number or a later one.
-spec fn Bench.has_reached(self, seq: Int) -> Bool {
-  @last_numbered?.seq is some(last_seq) and seq <= last_seq
-}
-
-spec fn Bench.is_repeat(self, request: Request) -> Bool {
-  request.seq is not none and @last_numbered == request
-}
-
-spec fn Bench.is_stale(self, request: Request) -> Bool {
-  request.seq is some(seq) and @has_reached(seq) and not @is_repeat(request)
-}
-
-spec fn Bench.is_idle(self, now: MonotonicTime) -> Bool { now - @last_used >= 1h }
-
-// Records a request's number, and returns its receipt. A repeat of the last numbered request
-// succeeds without running again, so that a caller can retry when a reply is lost.
-fn Bench.admit(edit self, request: Request, is_new: Bool) -> Receipt fails Refusal {
-  claim if (old self).is_stale(request) { fails :stale(_) } else { succeeds }
-  claim if succeeds { result.is_repeat == (old self).is_repeat(request) }
-
-  var receipt = Receipt { made_rig: is_new }
-  if request.seq is some(seq) {
-    if @last_numbered == request { return Receipt { ..@last_receipt, is_repeat: true } }
-    if @last_numbered?.seq is some(last_seq) {
-      if seq <= last_seq { fail :stale(last_seq) }
-      receipt.skipped = seq - last_seq - 1
-    }
-
-    @last_numbered = request
-    @last_receipt = receipt
-  }
-
-  receipt
-}
 
 pub type Lab { benches: Table<Text, Bench> = Table() }
   claim @benches.size() <= max_rigs
@@ -77,14 +34,16 @@ spec fn Lab.lacks_room_for(self, name: Text) -> Bool {
   not @benches.has(name) and @benches.size() == 10_000
 }
 
+spec fn is_idle(bench: Bench, now: MonotonicTime) -> Bool { now - bench.last_used >= 1h }
+
 spec fn Lab.has_idle_rig(self, now: MonotonicTime) -> Bool {
-  any name: Text { @benches.get(name) is some(bench) and bench.is_idle(now) }
+  any name: Text { @benches.get(name) is some(bench) and is_idle(bench, now) }
 }
 
 // Whether each rig is as it was, or else had been idle for an hour and is gone.
 spec fn keeps_busy_rigs(before: Lab, after: Lab, now: MonotonicTime) -> Bool {
   every name: Text {
-    was_idle = before.benches.get(name) is some(bench) and bench.is_idle(now)
+    was_idle = before.benches.get(name) is some(bench) and is_idle(bench, now)
     identical(after.benches.get(name), before.benches.get(name))
       or (was_idle and not after.benches.has(name))
   }
@@ -98,9 +57,9 @@ fn Lab.make_room(edit self, now: MonotonicTime) fails Refusal {
   claim keeps_busy_rigs(old self, self, now)
 
   abandoned = @benches.keys_where((_, bench) => now - bench.last_used >= abandoned_after)
-  prove every name in abandoned { @benches.get(name) is some(bench) and bench.is_idle(now) }
+  prove every name in abandoned { @benches.get(name) is some(bench) and is_idle(bench, now) }
   prove every name: Text {
-    if @benches.get(name) is some(bench) and bench.is_idle(now) { abandoned.has(name) }
+    if @benches.get(name) is some(bench) and is_idle(bench, now) { abandoned.has(name) }
   }
 
   if abandoned.is_empty() { fail :full }
@@ -148,25 +107,21 @@ pub fn Lab.handle(edit self, request: Request, now: MonotonicTime) -> Outcome fa
   // A request that's carried out is told whether it made its rig, and how many numbers it passed
   // over.
   claim if succeeds and not found.is_repeat(request) {
-    result.receipt.made_rig == not (old @benches).has(request.rig)
+    result.receipt.created == not (old @benches).has(request.rig)
   }
 
   claim if succeeds and not found.is_repeat(request) {
-    if found.last_numbered?.seq is some(last_seq) and request.seq is some(seq) {
+    if found.last_seq() is some(last_seq) and request.seq is some(seq) {
       last_seq + result.receipt.skipped + 1 == seq
     } else {
       result.receipt.skipped == 0
     }
   }
 
-  // A numbered request's receipt is kept until the next one, and each repeat of it gets the same.
-  claim if succeeds {
-    kept = @bench_for(request.rig, now).last_receipt
-    if found.is_repeat(request) {
-      kept == found.last_receipt and result.receipt == Receipt { ..kept, is_repeat: true }
-    } else {
-      kept == if request.seq is none { found.last_receipt } else { result.receipt }
-    }
+  // A repeat gets the receipt that was kept.
+  claim if succeeds and found.is_repeat(request) {
+    found.last_numbered is some(last)
+      and result.receipt == Receipt { ..last.receipt, is_repeat: true }
   }
 
   // A request is refused only for its number, for lack of a rig to copy or for lack of room, in
@@ -184,13 +139,13 @@ pub fn Lab.handle(edit self, request: Request, now: MonotonicTime) -> Outcome fa
   // A refusal tells the truth: no rig could have been dropped, or this is the number to go on from.
   claim if fails :full { not (old self).has_idle_rig(now) }
   claim every seq: Seq {
-    if fails :stale(seq) { found.last_numbered?.seq == seq }
+    if fails :stale(seq) { found.last_seq() == seq }
   }
 
   // A rig is dropped only to make room, and only if it has been idle for an hour.
   claim every name: Text {
     if (old @benches).get(name) is some(before) and not @benches.has(name) {
-      (old self).lacks_room_for(request.rig) and before.is_idle(now)
+      (old self).lacks_room_for(request.rig) and is_idle(before, now)
     }
   }
 
@@ -207,10 +162,14 @@ pub fn Lab.handle(edit self, request: Request, now: MonotonicTime) -> Outcome fa
     }
   }
 
-  // Only a numbered request changes which number is the last.
+  // Only a numbered request changes which number is the last, and its receipt is kept with it.
   claim if succeeds {
     @bench_for(request.rig, now).last_numbered
-      == if request.seq is none { found.last_numbered } else { request }
+      == if request.seq is none or found.is_repeat(request) {
+        found.last_numbered
+      } else {
+        Numbered { request, receipt: result.receipt }
+      }
   }
 
   // A request for one rig never moves another.
@@ -220,9 +179,9 @@ pub fn Lab.handle(edit self, request: Request, now: MonotonicTime) -> Outcome fa
     }
   }
 
-  is_new = not @benches.has(request.rig)
+  created = not @benches.has(request.rig)
   var bench = @benches.get(request.rig) else Bench { last_used: now }
-  receipt = bench.admit(request, is_new)
+  receipt = bench.admit(request, created)
   if not receipt.is_repeat {
     // The original is read first, since making room may drop it. Only the aircraft is replaced: the
     // bench keeps its own last number, so that a late request can't move the copy.
@@ -231,7 +190,7 @@ pub fn Lab.handle(edit self, request: Request, now: MonotonicTime) -> Outcome fa
       bench.rig = original.rig
     }
 
-    if is_new and @benches.size() >= max_rigs { @make_room(now) }
+    if created and @benches.size() >= max_rigs { @make_room(now) }
     request.apply_to(edit bench.rig)
   }
 

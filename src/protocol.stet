@@ -77,14 +77,14 @@ fn flag(is_set: Bool) -> Bool? {
 
 pub fn accepted(request: Request, receipt: Receipt, state: Report) -> Text {
   claim json.try_decode<Success>(result) is some(reply)
-    and reply.created == (if receipt.made_rig { true } else { none })
+    and reply.created == (if receipt.created { true } else { none })
     and reply.repeat == (if receipt.is_repeat { true } else { none })
     and reply.skipped == (if receipt.skipped > 0 { receipt.skipped } else { none })
 
   json.encode(Success {
     rig: request.rig,
     seq: request.seq,
-    created: flag(receipt.made_rig),
+    created: flag(receipt.created),
     repeat: flag(receipt.is_repeat),
     skipped: if receipt.skipped > 0 { receipt.skipped } else { none },
     state,

@@ -113,4 +113,4 @@ pub fn Request.apply_to(self, edit rig: Rig) {
 pub type Refusal = full | stale(last_seq: Seq) | unknown_rig
 
 // What became of a request that wasn't refused. A repeat tells of the time that it was carried out.
-pub data Receipt { made_rig: Bool, skipped: Int = 0, is_repeat: Bool = false }
+pub data Receipt { created: Bool, skipped: Int = 0, is_repeat: Bool = false }
