@@ -50,11 +50,7 @@ pub fn cruising() -> Rig {
 }
 
 pub fn leak_in(leg: Leg, flow: LeakFlow) -> Leaks {
-  match leg {
-    :nose => Leaks { nose: flow }
-    :left => Leaks { left: flow }
-    :right => Leaks { right: flow }
-  }
+  Leaks { bays: per_leg(other => if other == leg { flow } else { 0 }) }
 }
 
 pub fn jam_on(leg: Leg, part: Part, jam: Jam) -> Jams {
@@ -65,11 +61,7 @@ pub fn jam_on(leg: Leg, part: Part, jam: Jam) -> Jams {
     :downlock => BayJams { downlock: jam }
   }
 
-  match leg {
-    :nose => Jams { nose: in_bay }
-    :left => Jams { left: in_bay }
-    :right => Jams { right: in_bay }
-  }
+  per_leg(other => if other == leg { in_bay } else { BayJams {} })
 }
 
 pub fn is_stowed(rig: Rig) -> Bool {

@@ -167,6 +167,6 @@ test "a fall ends at the first jam in its way" (jams: Jams, lever: Lever, pause:
   rig.flight.gravity_drop = true
   rig.run(13_500)
   for leg in Leg.all {
-    expect pose(rig.bays.at(leg)) == resting_place(before.at(leg), jams.in_bay(leg))
+    expect pose(rig.bays.at(leg)) == resting_place(before.at(leg), jams.at(leg))
   }
 }

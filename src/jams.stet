@@ -3,7 +3,7 @@
 import json { Json }
 import ./bay { Bay, End, Motion, Part, Travel, full_travel }
 import ./hydraulics { Psi, full_psi }
-import ./legs { Leg }
+import ./legs { PerLeg }
 
 // The pressure that moves a stiff part. Both limits are in one `where`, since a refusal quotes only
 // the one that failed.
@@ -40,19 +40,7 @@ pub Jam is StandIn {
 pub data BayJams { door: Jam? = none, leg: Jam? = none, uplock: Jam? = none, downlock: Jam? = none }
 pub BayJams is Json { null_is_none = false }
 
-pub data Jams {
-  nose: BayJams = BayJams {},
-  left: BayJams = BayJams {},
-  right: BayJams = BayJams {},
-}
-
-pub fn Jams.in_bay(self, leg: Leg) -> read BayJams {
-  match leg {
-    :nose => @nose
-    :left => @left
-    :right => @right
-  }
-}
+pub type Jams = PerLeg<BayJams>
 
 pub fn BayJams.on(self, part: Part) -> read Jam? {
   match part {
@@ -61,13 +49,6 @@ pub fn BayJams.on(self, part: Part) -> read Jam? {
     :uplock => @uplock
     :downlock => @downlock
   }
-}
-
-// The claims about jams find them by `in_bay`, so they wouldn't notice if that mixed two legs up.
-pub proof fn jams_are_found_by_name(jams: Jams) {
-  claim jams.in_bay(:nose) == jams.nose
-  claim jams.in_bay(:left) == jams.left
-  claim jams.in_bay(:right) == jams.right
 }
 
 // Whether a part would have to move against this jam or through it, to get from one place to

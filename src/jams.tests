@@ -5,6 +5,7 @@ import ./fixtures {
 }
 import ./flight { Lever }
 import ./hydraulics { Hydraulics }
+import ./legs { Leg, per_leg }
 
 test "a jam stops its own part exactly where it catches, and no later step is taken" {
   at = 333_333
@@ -36,7 +37,7 @@ test "a jam with no position holds its part wherever it is, until it's cleared" 
   rig.run(20_000)
   expect rig.bays.left == retracting().bays.left
 
-  rig.jams = Jams {}
+  rig.jams = per_leg(_ => BayJams {})
   rig.run(20_000)
   expect if rig.flight.lever == :up { is_stowed(rig) } else { is_ready_to_land(rig) }
 }
@@ -59,14 +60,13 @@ test "a jam that's behind a part doesn't slow it" {
 
 test "a held part takes no fluid, but its bay's leak runs" {
   var rig = about_to_go(:down)
-  held = BayJams { door: Jam {} }
-  rig.jams = Jams { nose: held, left: held, right: held }
+  rig.jams = per_leg(_ => BayJams { door: Jam {} })
   rig.pump_failed = true
   rig.run(1000)
   expect rig.hydraulics == Hydraulics.charged()
 
   rig.pump_failed = false
-  rig.leaks.left = 50
+  rig.leaks.bays.left = 50
   rig.run(1000)
   expect rig.hydraulics.spilled == 50_000
 }

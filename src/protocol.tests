@@ -1,5 +1,6 @@
-import ./jams { BayJams, Jam, Jams }
+import ./jams { BayJams, Jam }
 import ./legs { Leg }
+import ./request { WrittenJams }
 
 test "a damaged request is read, or refused in JSON" (request: Request, at: Size, byte: u8) {
   var datagram = json.encode(request).into_bytes()
@@ -217,7 +218,7 @@ test "a jam's position is taken to the nearest millionth" {
     ("1", 1_000_000),
   )
   request = parse(with_jams(`{"nose":{"door":{"at":` + written + `}}}`))
-  expect request.jams == Jams { nose: BayJams { door: Jam { at } } }
+  expect request.jams == WrittenJams { nose: BayJams { door: Jam { at } } }
 }
 
 test "any other name or value in jams is refused, with its path" {

@@ -44,7 +44,7 @@ pub fn of(rig: Rig) -> Report {
   // A part is listed as jammed just when it's at its own jam.
   claim every leg: Leg {
     bay = rig.bays.at(leg)
-    jams = rig.jams.in_bay(leg)
+    jams = rig.jams.at(leg)
     parts = result.jammed?.at(leg) else []
     lists_if_caught(parts, :door, jams.door, bay.door)
       and lists_if_caught(parts, :leg, jams.leg, bay.leg)
@@ -103,7 +103,7 @@ fn jammed(rig: Rig) -> PerLeg<List<Part>?>? {
 }
 
 fn jammed_parts(rig: Rig, leg: Leg) -> List<Part>? {
-  parts = Part.all.filter(part => rig.jams.in_bay(leg).has_caught(rig.bays.at(leg), part))
+  parts = Part.all.filter(part => rig.jams.at(leg).has_caught(rig.bays.at(leg), part))
   if parts.is_empty() { none } else { parts }
 }
 

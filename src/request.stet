@@ -2,7 +2,8 @@
 // request.
 import json { Json }
 import ./flight { Flight, Knots, Lever }
-import ./jams { Jams }
+import ./hydraulics { LeakFlow }
+import ./jams { BayJams }
 import ./legs { Leg, PerLeg, per_leg }
 import ./rig {
   Leaks, Rig, RunMs, falls_freely, have_fallen_for, is_loss_explained, is_paid_for, none_retracted,
@@ -11,6 +12,21 @@ import ./sensors { Stuck }
 
 pub type RigName = Text where 1 <= it.size <= 64
 pub type Seq = Int where it >= 0
+
+// The rig holds jams and leaks by PerLeg, but their JSON needs shapes of its own. A PerLeg can't
+// let a leg be left out without also letting it be null, and `supply` stands beside the legs.
+pub data WrittenJams {
+  nose: BayJams = BayJams {},
+  left: BayJams = BayJams {},
+  right: BayJams = BayJams {},
+}
+
+pub data WrittenLeaks {
+  supply: LeakFlow = 0,
+  nose: LeakFlow = 0,
+  left: LeakFlow = 0,
+  right: LeakFlow = 0,
+}
 
 // A setting that's left out stays as it was, and one that's given is replaced whole.
 pub data Request is Json {
@@ -23,8 +39,8 @@ pub data Request is Json {
   airspeed: Knots? = none,
   weight_on: List<Leg>? = none,
   stuck: PerLeg<Stuck?>? = none,
-  jams: Jams? = none,
-  leaks: Leaks? = none,
+  jams: WrittenJams? = none,
+  leaks: WrittenLeaks? = none,
   pump_failed: Bool? = none,
   run_ms: RunMs = 0,
 }
@@ -54,8 +70,15 @@ pub spec fn Request.set_up(self, before: Rig) -> Rig {
     }
   }
 
-  rig.jams = @jams else rig.jams
-  rig.leaks = @leaks else rig.leaks
+  if @jams is some(jams) {
+    rig.jams = PerLeg { nose: jams.nose, left: jams.left, right: jams.right }
+  }
+
+  if @leaks is some(leaks) {
+    rig.leaks.supply = leaks.supply
+    rig.leaks.bays = PerLeg { nose: leaks.nose, left: leaks.left, right: leaks.right }
+  }
+
   rig.pump_failed = @pump_failed else rig.pump_failed
   rig
 }
@@ -104,8 +127,11 @@ pub fn Request.apply_to(self, edit rig: Rig) {
   if @airspeed is some(airspeed) { rig.flight.airspeed = airspeed }
   if @weight_on is some(loaded) { rig.flight.weight_on = per_leg(leg => loaded.has(leg)) }
   if @stuck is some(stuck) { rig.stuck = per_leg(leg => stuck.at(leg) else Stuck {}) }
-  if @jams is some(jams) { rig.jams = jams }
-  if @leaks is some(leaks) { rig.leaks = leaks }
+  if @jams is some(WrittenJams { nose, left, right }) { rig.jams = PerLeg { nose, left, right } }
+  if @leaks is some(WrittenLeaks { supply, nose, left, right }) {
+    rig.leaks = Leaks { supply, bays: PerLeg { nose, left, right } }
+  }
+
   if @pump_failed is some(has_failed) { rig.pump_failed = has_failed }
   rig.run(@run_ms)
 }

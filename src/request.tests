@@ -1,5 +1,5 @@
 import ./bay { Bay }
-import ./fixtures { retracting }
+import ./fixtures { jam_on, leak_in, retracting }
 import ./jams { BayJams, Jam }
 import ./protocol { parse }
 
@@ -22,8 +22,8 @@ test "a request with no settings leaves every one as it was" {
   weight_on = PerLeg { nose: false, left: true, right: false }
   expect rig.flight == Flight { lever: :up, gravity_drop: true, airspeed: 90.0, weight_on }
   expect rig.stuck == PerLeg { nose: Stuck { uplock: true }, left: Stuck {}, right: Stuck {} }
-  expect rig.jams == Jams { left: BayJams { uplock: Jam { at: 250_000, toward: 1, psi: 9 } } }
-  expect rig.leaks == Leaks { right: 5 } and rig.pump_failed
+  expect rig.jams == jam_on(:left, :uplock, Jam { at: 250_000, toward: 1, psi: 9 })
+  expect rig.leaks == leak_in(:right, 5) and rig.pump_failed
 }
 
 test "the length of a caller's frames makes no difference" (requests: [Request; 2], frame_ms: u8) {
@@ -43,10 +43,10 @@ test "once its faults are mended, a rig with fluid left can land" (requests: [Re
 
 test "jams are replaced whole without moving anything, and a reset clears them" {
   (change, jams) = each(
-    (`{"nose":{"door":{}}}`, Jams { nose: BayJams { door: Jam {} } }),
-    (`{"left":{"leg":{"psi":1}}}`, Jams { left: BayJams { leg: Jam { psi: 1 } } }),
-    (`null`, Jams { left: BayJams { leg: Jam { toward: 0 } } }),
-    (`{}`, Jams {}),
+    (`{"nose":{"door":{}}}`, jam_on(:nose, :door, Jam {})),
+    (`{"left":{"leg":{"psi":1}}}`, jam_on(:left, :leg, Jam { psi: 1 })),
+    (`null`, jam_on(:left, :leg, Jam { toward: 0 })),
+    (`{}`, per_leg(_ => BayJams {})),
   )
   var rig = retracting()
   parse(`{"rig":"a","jams":{"left":{"leg":{"toward":0}}}}`).apply_to(edit rig)

@@ -5,7 +5,7 @@ import ./bay { Bay, Command, Motion, clears_door, full_travel, has_retracted }
 import ./flight { Flight }
 import ./gravity { has_fallen_for, is_way_clear }
 import ./hydraulics { Actuator, Hydraulics, LeakFlow, spills_through }
-import ./jams { Jams, obeys_jams }
+import ./jams { BayJams, Jams, obeys_jams }
 import ./legs { Leg, PerLeg, per_leg }
 import ./sensors { Sensors, Stuck, sense }
 import ./sequencer
@@ -14,21 +14,13 @@ import ./sequencer
 pub type RunMs = Int where 0 <= it <= 60_000
 
 // The supply line is always under pressure. A bay's own line is only while its valve is open.
-pub data Leaks { supply: LeakFlow = 0, nose: LeakFlow = 0, left: LeakFlow = 0, right: LeakFlow = 0 }
-
-fn Leaks.in_bay(self, leg: Leg) -> LeakFlow {
-  match leg {
-    :nose => @nose
-    :left => @left
-    :right => @right
-  }
-}
+pub data Leaks { supply: LeakFlow = 0, bays: PerLeg<LeakFlow> = per_leg(_ => 0) }
 
 // Callers set the flight and the faults as they like. Only the passing of time changes the rest.
 pub type Rig {
   pub flight: Flight = Flight {},
   pub stuck: PerLeg<Stuck> = per_leg(_ => Stuck {}),
-  pub jams: Jams = Jams {},
+  pub jams: Jams = per_leg(_ => BayJams {}),
   pub leaks: Leaks = Leaks {},
   pub pump_failed: Bool = false,
   pub readonly bays: PerLeg<Bay> = per_leg(_ => Bay.parked()),
@@ -67,7 +59,7 @@ pub fn Rig.run(edit self, ms: RunMs) {
   claim if falls_freely(old @flight) and ms >= 13_500 {
     every leg: Leg {
       before = old @bays.at(leg)
-      if is_way_clear(before, @jams.in_bay(leg)) or before.downlock == full_travel {
+      if is_way_clear(before, @jams.at(leg)) or before.downlock == full_travel {
         @bays.at(leg).downlock == full_travel
       }
     }
@@ -109,7 +101,7 @@ fn Rig.tick(edit self) {
   // The gravity handle shuts every bay's valve, so it overrides the lever.
   if @flight.gravity_drop {
     for leg in Leg.all {
-      gravity.fall(edit @bays.at(leg), leg, @flight, @jams.in_bay(leg))
+      gravity.fall(edit @bays.at(leg), leg, @flight, @jams.at(leg))
     }
   } else {
     @follow_sequencer()
@@ -139,14 +131,14 @@ fn Rig.follow_sequencer(edit self) {
 // Opens a bay's valve for one tick. A part that an interlock or a jam holds takes no fluid.
 fn Rig.drive(edit self, leg: Leg, command: Command) {
   claim is_paid_for(old self, self, 0)
-  claim spills_through(old @hydraulics, @hydraulics, @leaks.in_bay(leg))
-  claim obeys_jams(old @bays.at(leg), @bays.at(leg), @jams.in_bay(leg), old @hydraulics.psi())
+  claim spills_through(old @hydraulics, @hydraulics, @leaks.bays.at(leg))
+  claim obeys_jams(old @bays.at(leg), @bays.at(leg), @jams.at(leg), old @hydraulics.psi())
 
-  @hydraulics.leak(@leaks.in_bay(leg))
+  @hydraulics.leak(@leaks.bays.at(leg))
   has_weight = @flight.has_weight_on_wheels()
   edit bay = @bays.at(leg)
   if bay.next_motion(command) is some(motion) and bay.allows(motion, has_weight) {
-    free_travel = @jams.in_bay(leg).free_travel(bay, motion, @hydraulics.psi())
+    free_travel = @jams.at(leg).free_travel(bay, motion, @hydraulics.psi())
     if free_travel == 0 { return }
     bay.move(motion, min(@hydraulics.drive(actuator_for(motion, leg)), free_travel), has_weight)
   }

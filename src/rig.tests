@@ -120,7 +120,7 @@ test "the reserve hides a failed pump, but can't even open the doors" {
 test "legs that lose their pressure stay where they are" {
   var rig = retracting()
   rig.pump_failed = true
-  rig.leaks.nose = 500_000
+  rig.leaks.bays.nose = 500_000
   rig.flight.lever = each(Lever.all)
   rig.run(5000)
   expect rig.bays == retracting().bays
@@ -149,7 +149,7 @@ test "a large leak leaves enough pressure to open the doors, but not to lift the
 
 test "a leak in a bay's line hides until its valve opens" {
   var rig = cruising()
-  rig.leaks = each(Leaks { nose: 2000 }, Leaks { left: 2000 }, Leaks { right: 500_000 })
+  rig.leaks = each(leak_in(:nose, 2000), leak_in(:left, 2000), leak_in(:right, 500_000))
   rig.run(10_000)
   expect rig.hydraulics == Hydraulics.charged()
 

@@ -16,14 +16,12 @@ pub spec fn falls_freely(flight: Flight) -> Bool {
 
 pub spec fn have_fallen_for(before: PerLeg<Bay>, after: PerLeg<Bay>, jams: Jams, ms: Int) -> Bool {
   every leg: Leg {
-    has_fallen_for(before.at(leg), after.at(leg), jams.in_bay(leg), ms)
+    has_fallen_for(before.at(leg), after.at(leg), jams.at(leg), ms)
   }
 }
 
 spec fn all_obey_jams(before: PerLeg<Bay>, after: PerLeg<Bay>, jams: Jams, psi: Int) -> Bool {
-  every leg: Leg {
-    obeys_jams(before.at(leg), after.at(leg), jams.in_bay(leg), psi)
-  }
+  every leg: Leg { obeys_jams(before.at(leg), after.at(leg), jams.at(leg), psi) }
 }
 
 // The most pressure that any part is driven with during the next tick.
@@ -40,15 +38,20 @@ spec fn Rig.is_valve_open(self, leg: Leg) -> Bool {
 
 // The total rating of the bays' leaks that run during the next tick.
 spec fn Rig.running_bay_leaks(self) -> Int {
-  (if @is_valve_open(:nose) { @leaks.nose } else { 0 })
-    + (if @is_valve_open(:left) { @leaks.left } else { 0 })
-    + (if @is_valve_open(:right) { @leaks.right } else { 0 })
+  (if @is_valve_open(:nose) { @leaks.bays.nose } else { 0 })
+    + (if @is_valve_open(:left) { @leaks.bays.left } else { 0 })
+    + (if @is_valve_open(:right) { @leaks.bays.right } else { 0 })
 }
 
 // Whether the leaks that could run with these settings account for all that was lost in `ms`.
 pub spec fn is_loss_explained(before: Rig, after: Rig, ms: Int) -> Bool {
   leaks = before.leaks
-  in_bays = if before.flight.gravity_drop { 0 } else { leaks.nose + leaks.left + leaks.right }
+  in_bays = if before.flight.gravity_drop {
+    0
+  } else {
+    leaks.bays.nose + leaks.bays.left + leaks.bays.right
+  }
+
   0 <= after.hydraulics.spilled - before.hydraulics.spilled <= ms * (leaks.supply + in_bays)
 }
 
