@@ -8,6 +8,9 @@ pub const full_travel = 1_000_000
 // How far a door is open, a leg is extended or a lock is engaged, in millionths.
 pub type Travel = Int where 0 <= it <= full_travel
 
+// A travel as callers read and write it, from 0 to 1.
+pub fn fraction(travel: Travel) -> F64 { F64(travel) / F64(full_travel) }
+
 pub type Command = open_door | close_door | extend | retract
 
 pub type Part = door | leg | uplock | downlock

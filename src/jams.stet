@@ -1,7 +1,7 @@
 // Mechanical faults that catch a door, a leg or a lock. A jam only ever takes movement away, so the
 // interlocks hold as they do without it.
 import json { Json }
-import ./bay { Bay, End, Motion, Part, Travel, full_travel }
+import ./bay { Bay, End, Motion, Part, Travel, fraction, full_travel }
 import ./hydraulics { Psi, full_psi }
 import ./legs { PerLeg }
 
@@ -21,7 +21,7 @@ WrittenJam is Json { null_is_none = false }
 pub Jam is StandIn {
   fn stand_in(self) -> WrittenJam {
     at = @at.map(travel => {
-      Fraction.of(F64(travel) / F64(full_travel)) else panic("no part goes past its full travel")
+      Fraction.of(fraction(travel)) else panic("no part goes past its full travel")
     })
 
     WrittenJam { at, toward: @toward, psi: @psi }

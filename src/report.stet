@@ -1,6 +1,6 @@
 // What a caller is told about a rig, in the protocol's units.
 import json { Json }
-import ./bay { Bay, Part, Travel, full_travel }
+import ./bay { Bay, Part, fraction, full_travel }
 import ./cockpit { Panel }
 import ./hydraulics { Psi, Volume }
 import ./jams { Jam }
@@ -22,6 +22,8 @@ pub data Report is Json {
   jammed: PerLeg<List<Part>?>?,
 }
 
+// This restates `positions` and `fraction` on purpose. If it called them, a slip in one would
+// change the claim too, and still be proved.
 spec fn Positions.are_those_of(self, bay: Bay) -> Bool {
   identical(@door, F64(bay.door) / 1_000_000.0)
     and identical(@leg, F64(bay.leg) / 1_000_000.0)
@@ -116,5 +118,4 @@ fn positions(bay: Bay) -> Positions {
   }
 }
 
-fn fraction(travel: Travel) -> F64 { F64(travel) / F64(full_travel) }
 fn milliliters(volume: Volume) -> F64 { F64(volume) / 1000.0 }
