@@ -121,10 +121,11 @@ fn Rig.follow_sequencer(edit self) {
 
   readings = @sensors()
   is_inhibited = sequencer.inhibit(@flight.lever, @flight.airspeed, readings) is not none
+
+  // Choosing all three commands before the loop is faster than choosing each in its turn.
+  commands = per_leg(leg => sequencer.command(@flight.lever, is_inhibited, readings.at(leg)))
   for leg in Leg.all {
-    if sequencer.command(@flight.lever, is_inhibited, readings.at(leg)) is some(command) {
-      @drive(leg, command)
-    }
+    if commands.at(leg) is some(command) { @drive(leg, command) }
   }
 }
 
@@ -134,11 +135,12 @@ fn Rig.drive(edit self, leg: Leg, command: Command) {
   claim spills_through(old @hydraulics, @hydraulics, @leaks.bays.at(leg))
   claim obeys_jams(old @bays.at(leg), @bays.at(leg), @jams.at(leg), old @hydraulics.psi())
 
+  edit bay = @bays.at(leg)
+  jams = @jams.at(leg)
   @hydraulics.leak(@leaks.bays.at(leg))
   has_weight = @flight.has_weight_on_wheels()
-  edit bay = @bays.at(leg)
   if bay.next_motion(command) is some(motion) and bay.allows(motion, has_weight) {
-    free_travel = @jams.at(leg).free_travel(bay, motion, @hydraulics.psi())
+    free_travel = jams.free_travel(bay, motion, @hydraulics.psi())
     if free_travel == 0 { return }
     bay.move(motion, min(@hydraulics.drive(actuator_for(motion, leg)), free_travel), has_weight)
   }
