@@ -108,7 +108,18 @@ pub fn Bay.allows(self, motion: Motion, has_weight: Bool) -> Bool {
 pub fn Bay.move(edit self, motion: Motion, distance: Travel, has_weight: Bool) {
   claim if has_weight { not has_retracted(old self, self) }
 
+  // Only the motion's own part moves, and toward the end that the Motion table gives.
+  claim every part: Part {
+    from = (old self).position(part)
+    is_moved = part == motion.part and (old self).allows(motion, has_weight)
+    step = if motion.toward == 1 { distance } else { -distance }
+    @position(part) == if is_moved { (from + step).clamp(0, full_travel) } else { from }
+  }
+
   if not @allows(motion, has_weight) { return }
+
+  // This spells the table out for speed. Looking up `part` and `toward` made a gravity drop take at
+  // least 15% longer to simulate.
   match motion {
     :open_door => @door = forward(@door, distance)
     :close_door => @door = back(@door, distance)
