@@ -34,6 +34,6 @@
 - Two names are the same only if their bytes are, once their escapes are read.
 - A repeat is a request that reads the same as the rig's last numbered one, whatever its spacing, the order of its fields or its sender. Unnumbered requests in between don't change that. A different request with the same `seq` is `stale`.
 - A whole number has no decimal point, so `1.0` is a `bad_request`, in a jam's `toward` and `psi` as elsewhere. A jam's `at` has to be from 0 to 1 before it's rounded.
-- A `null` counts as left out, except for `reset`, for `run_ms` and anywhere inside `jams` or `leaks`, where it's a `bad_request`.
+- A field that's `null` counts as left out. But that's a `bad_request` for `rig`, `reset` and `run_ms`, and for any field inside `jams` or `leaks`.
 - Half a surrogate pair, a repeated name or deep nesting in another field doesn't make an object malformed, so its `bad_request` still has `rig` and `seq`.
 - The `detail` for a bare `NaN`, `Infinity` or `-Infinity` names its field, and says that it "can't be NaN or Infinity", unless another fault is found first.

@@ -1,13 +1,18 @@
 # Landing Gear Test Rig
 
-A UDP server that simulates an invented airliner's landing gear, for flight computer developers who need it to fail in instructive ways. Three legs, their doors and their locks share one pump and a small pressure reserve. You send the lever, the airspeed, the weight on the wheels and any faults, and get back raw sensors, cockpit indications and where the parts really are.
+This is a UDP server that simulates an invented airliner's landing gear, for flight computer developers who need it to fail in instructive ways. Three legs, their doors and their locks share one pump and a small pressure reserve. You send the lever, the airspeed, the weight on the wheels and any faults, and get back raw sensors, cockpit indications and where the parts really are.
+
+Each simulated aircraft is called a *rig*, and has a name that you choose. The server keeps up to 10,000 of them, in memory. It listens on 127.0.0.1 only, and trusts its callers not to disturb each other. Any of them can change any rig, hold every name, or send long runs so fast that the others' datagrams are lost.
+
+## Running it
+You need Stet to build the server, and Python 3 for these examples. Run these commands in the project's folder:
 
     stet build
     tmp/main --port 9000
 
-It keeps its rigs in memory, listens on 127.0.0.1 only and trusts its callers not to disturb each other. Any of them can change any rig, hold all 10,000 names, or send long runs so fast that the others' datagrams are lost.
+The server prints `listening on UDP port 9000`. Leave it running, and stop it with Ctrl-C when you've finished.
 
-This flight loses its fluid, and lands by gravity:
+Save this script as flight.py, and run `python3 flight.py` in a second terminal. Its aircraft takes off, loses its fluid and lowers its gear by gravity, and then a sensor sticks. Each step prints the cockpit's lamps for the nose, left and right legs.
 
 ```python
 import json, socket
@@ -32,6 +37,8 @@ locked_down unlocked unlocked
 locked_down locked_down locked_down
 locked_down locked_down disagree
 ```
+
+The next two examples need that script's `step`, so add them to the end of flight.py and run it again. Their lamps are printed after those above.
 
 In this one the left leg jams partway down. Neither the lever nor the gravity drop frees it, so the aircraft lands on two legs:
 
@@ -127,7 +134,7 @@ A refusal also has your `rig` and `seq`, so you can match it to its request. A `
 - Both are left out if the datagram isn't one well-formed JSON object in UTF-8.
 - A bare `NaN`, `Infinity` or `-Infinity` that stands where a value belongs, as Python writes them, counts as a value that no field accepts. Other spellings are malformed JSON, and text inside a string is only text.
 
-**A lost rig comes back looking healthy.** If your rig was dropped, or the server restarted, your next request gets `ok` and a parked aircraft, which shows three greens and no faults. Its last `seq` is gone too, so a retry runs again. You can tell by `created`, so check it in every reply. Only the request that brings the rig back gets it, even if that's just a look, or another caller's. So `created` is missed if the reply to an unnumbered request is lost.
+**A lost rig comes back looking healthy.** If your rig was dropped, or the server restarted, your next request gets `ok` and a parked aircraft, with three greens, no faults and its clock at 0. Its last `seq` is gone too, so a retry runs again. You can tell by `created`, so check it in every reply. Only the request that brings the rig back gets it, even if that's just a look, or another caller's. So `created` is missed if the reply to an unnumbered request is lost.
 
 ## The aircraft
 Each bay opens its door, releases one lock, moves its leg, engages the other lock and closes its door. That takes about 16 seconds. The pump moves 250 mL/s from a 7.5 L reservoir into a 500 mL reserve, which is at 3,000 psi when it's full. The three legs want 525 mL/s, so the pressure sags and they all slow down. Below 1,200 psi, a main leg can't be lifted.
@@ -159,7 +166,9 @@ A jam never wears off, and setting or clearing one moves nothing by itself.
 - Being copied doesn't count as use, so it doesn't keep the original from being dropped as idle. A copy under a new name needs room like any new rig, and succeeds even if its original is dropped to make that room.
 
 ## What's proved
-These hold for any requests and any faults, and in every millisecond of a run. A reset or a copy replaces the aircraft, which doesn't count as moving its parts or its fluid.
+Stet proves the following for any requests and any faults, and for every millisecond of a run. To check the proofs, run `stet prove --thorough`.
+
+They begin once a request has been read from its JSON, and end before its reply is written, except where they say otherwise. Each request is checked as it arrives, to see that its fields are in range, and that a copy names another rig and has no reset. The proofs rely on Stet's `shared_state` to commit each change once, in turn. A reset or a copy replaces the aircraft, which doesn't count as moving its parts or its fluid.
 
 **The gear**
 - The gear never retracts with weight on any wheel, with the lever down, in a gravity drop, or below 100 knots: no downlock loosens, no leg rises and no uplock engages. It doesn't matter which request put the weight there.
@@ -171,39 +180,27 @@ These hold for any requests and any faults, and in every millisecond of a run. A
 - Fluid is never created, and is lost only through a leak, no faster than the leak's rating. A bay's leak spills only while its own valve is open, and never during a gravity drop. While any leak is under pressure, some fluid spills.
 - Parts never move further than the fluid allows, except by gravity. That fluid is the reserve, plus 250 mL/s from a working pump, less what's spilled.
 
-**What a caller is told**
-- Each leg's `truth` is where its own parts are, and each sensor reads its own part, or what it's stuck at.
-- `jammed` lists a part exactly when it's at its jam.
-- A leg shows as locked down exactly when both of its downlock sensors say so and its uplock sensor is off. The other lamps follow the lock sensors exactly too.
-- While either of its downlock sensors works, a leg that isn't locked down never shows as locked down. It also raises `gear_unsafe` with the lever down, and `gear_not_down` below 140 knots.
+**The state that you're shown**
+- Each leg's `truth` is where its own parts are, and `jammed` lists a part exactly when it's at its jam. Each sensor reads its own part, or what it's stuck at.
+- The lamps follow the lock sensors exactly, so a leg shows as locked down just when both of its downlock sensors say so and its uplock sensor is off.
+- While either of its downlock sensors works, a leg that isn't locked down never shows as locked down. It raises `gear_unsafe` with the lever down, and `gear_not_down` below 140 knots.
 
-**Requests**
-- A setting that's given is replaced whole. One that's left out stays as it was, unless the request resets the rig or makes it a copy.
+**What becomes of a request**
+- A request is carried out once, unless it's a repeat, its `seq` is stale, it copies a rig that doesn't exist, or it names a new rig when there are 10,000 and none has been idle for an hour. If several apply, the first decides.
+- A setting that's given is replaced whole, and one that's left out stays as it was, apart from a reset or a copy. The rig's next request starts from the state that was reported.
 - A copy starts from its original's whole aircraft, even if the original is dropped to make room. Given the same settings and time, it ends up exactly as the original would.
-- A request is carried out unless it's a repeat, its `seq` is stale, it copies a rig that doesn't exist, or it names a new rig when there are 10,000 and none has been idle for an hour. If several apply, the first decides.
-- An `ok` reply says `repeat` exactly when its request wasn't carried out this time.
-- An `ok` reply says `created` exactly when its request made the rig, and has `skipped`, with the right count, exactly when it passed over numbers. Each repeat has the same `created` and `skipped` as the first reply.
-- A refusal of any kind changes nothing: it makes no rig, moves none and uses up no `seq`.
-- A `stale`, `unknown_rig` or `full` reply has exactly its request's `rig` and `seq`. The right `error` and `last_seq` are chosen for it, but writing those into the reply is only tested.
-- One datagram changes the rigs once at most.
-- The rig that's reported is the one that's kept for the next request.
 - For as long as the server keeps a rig, a numbered request that arrives twice, or late, doesn't move it. Its last `seq` changes only by a numbered request to it, so a copy neither takes its original's nor loses its own.
-- A request never moves another rig or counts as using it, even one that it copies.
-- Rigs are dropped only when a new one needs room, and only if they've been idle for an hour. One new rig may drop many.
+- An `ok` reply has `created`, `repeat` and `skipped` exactly as [Replies](#replies) describes them. This proof reaches into the reply's JSON.
+- A refusal of any kind makes no rig, moves none and uses up no `seq`. For `stale`, `unknown_rig` and `full`, the right `error` and `last_seq` are chosen, and the reply's JSON has exactly the request's `rig` and `seq`.
+- A request never moves another rig or counts as using it, even one that it copies. Rigs are dropped only when a new one needs room, and only if they've been idle for an hour, though one new rig may drop many.
 
-**Where the proofs stop.** They begin once a request has been read from its JSON, and end before its reply is written, apart from `created`, `repeat` and `skipped`, and the `rig` and `seq` of a `stale`, `unknown_rig` or `full` refusal. They rely on Stet's `shared_state` to commit each change once, in turn. Each request is checked as it arrives, to see that its fields are in range, and that a copy names another rig and has no reset.
+## What's only tested
+The rest is covered by tests and not by proofs. To run them, use `stet test --thorough --scripts`.
 
-**Only tested:**
-- what the sequencer commands, and so when a valve is open, the inhibit above 270 knots, and that healthy gear ends up where the lever does
-- how much pressure the reserve gives, which is what a jam's `psi` is compared with
-- the timings, the slowing, the stall pressures, how much each leak spills, and that the airflow holds a dropped leg above 210 knots
-- that the hydraulics move a part freely as far as its jam, and that it takes no fluid while it's held
-- that a stiff part moves exactly when it gets its `psi`, once its bay's leak and the bays before it have taken their fluid
-- the order of `jammed`, and that it leaves out what's empty
-- the gauges, `lever_inhibit`, the other warnings, and that no warning is raised without cause
-- the state of a new or reset rig, other than that it has weight on its wheels and its legs locked down
-- that the server keeps one set of rigs from each request to the next, and tells idle rigs by its own clock
-- that a `bad_request` names each valid `rig` and `seq` that was sent once, and never one that wasn't sent
-- that a bare `NaN`, `Infinity` or `-Infinity` is refused like any other bad value, and that a range in a `detail` is the one that's accepted
-- that no refusal has `created`, `repeat` or `skipped`
-- reading requests (which includes rounding a jam's `at`), writing replies, which datagrams get no reply, callers that act at once, and the socket
+- **The sequencer.** Tests check what it commands, and so when a valve is open. They check that it won't extend the gear above 270 knots, and that healthy gear ends up where the lever does.
+- **The aircraft's numbers.** Tests check how much pressure the reserve gives, how long the parts take, how they slow and stall, how much each leak spills, and that the airflow holds a dropped leg above 210 knots. They also check the state of a new or reset rig, of which it's only proved that it has weight on its wheels and its legs locked down.
+- **Jams.** Tests check that the hydraulics move a part freely as far as its jam, and that it takes no fluid while it's held. They check that a stiff part moves exactly when it gets its `psi`, once its bay's leak and the bays before it have taken their fluid.
+- **The cockpit.** Tests check the gauges, `lever_inhibit` and the other warnings, and that no warning is raised without cause.
+- **Reading requests.** Tests check how each field is read, how a jam's `at` is rounded, and that a bare `NaN`, `Infinity` or `-Infinity` is refused like any other bad value. They check that a `bad_request` names each valid `rig` and `seq` that was sent once, and never one that wasn't sent, and that a range in its `detail` is the one that's accepted.
+- **Writing replies.** Tests check the rest of each reply's JSON, including the state, `error` and `last_seq`. They check that `jammed` is in order and leaves out what's empty, and that no refusal has `created`, `repeat` or `skipped`.
+- **The server.** Tests check the socket, which datagrams get no reply, and callers that act at once. They check that the server keeps one set of rigs from each request to the next, and tells idle rigs by its own clock.
